@@ -1,0 +1,20 @@
+test "comments, blank lines and extra spaces are skipped" {
+  expect parse("# Setup\n\n  load\t7  # grams\r\ncoast 0")
+    == [Command { action: :load, amount: 7 }, Command { action: :coast, amount: 0 }]
+}
+
+test "a command reads back as it's printed" (amount: Amount) {
+  command = Command { action: each(Action.mass, :engine, :load, :coast), amount }
+  expect parse("{command}") == [command]
+}
+
+test "a line that isn't a command is reported by its number" {
+  line = each("fly 1", "load", "load 1 2", "load -1", "load 1.5", "load 1000000000000001")
+  expect parse("# Setup\n{line}") fails :unreadable(2)
+}
+
+test "a log that can't be flown is rejected" {
+  expect parse("burn 1") fails :impossible(1, :no_spacecraft)
+  expect parse("mass 10\nengine 10\n\nburn 1") fails :impossible(4, :too_little_fuel)
+  expect parse("# Nothing yet\n") fails :empty
+}

@@ -1,0 +1,45 @@
+const probe = State { dry_mass: 900_000, fuel: 100_000, exhaust_speed: 3_000_000 }
+
+fn after(take state: State, action: Action, amount: Amount) -> State {
+  state.apply(Command { action, amount })
+  state
+}
+
+test "mass and engine replace a value, and load and coast add to one" {
+  expect after(probe, :mass, 5) == State { ..probe, dry_mass: 5 }
+  expect after(probe, :engine, 5) == State { ..probe, exhaust_speed: 5 }
+  expect after(probe, :load, 5) == State { ..probe, fuel: 100_005 }
+  expect after(after(probe, :coast, 5), :coast, 7) == State { ..probe, clock: 12 }
+}
+
+test "a burn takes fuel and adds to the speed change" {
+  // 1,000,000 g * 0.02 / 2.01 is 9,950.2 g.
+  expect after(probe, :burn, 30_000)
+    == State { ..probe, fuel: 90_049, delta_v: 30_000, last_burn: 9_951 }
+}
+
+test "a burn may empty the tank, but not overdraw it" {
+  expect after(State { ..probe, dry_mass: 990_049, fuel: 9_951 }, :burn, 30_000).fuel == 0
+  expect after(
+    State { ..probe, dry_mass: 990_050, fuel: 9_950 },
+    :burn,
+    30_000,
+  ) fails :too_little_fuel
+}
+
+test "commands that can't be carried out are refused" {
+  expect after(State { ..probe, exhaust_speed: 0 }, :burn, 1) fails :no_spacecraft
+  expect after(State { ..probe, dry_mass: -1 }, :burn, 1) fails :no_spacecraft
+  expect after(State { ..probe, fuel: Int.min_value() }, :burn, 1) fails :too_little_fuel
+  expect after(State { ..probe, clock: Int.max_value() }, :coast, 1) fails :too_large
+}
+
+type SmallBurn = Int where 0 <= it <= 300_000
+
+test "a burn of up to a tenth of the exhaust speed is at most 0.1% over the rocket equation" (
+  speed_change: SmallBurn,
+) {
+  exact = 1_000_000.0 * (1.0 - (-F64(speed_change) / 3_000_000.0).exp())
+  burned = F64(after(probe, :burn, speed_change).last_burn)
+  expect exact <= burned <= exact * 1.001 + 1.0
+}

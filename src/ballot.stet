@@ -1,0 +1,98 @@
+// The vote at one checkpoint, as one replica has heard it so far.
+import ./planner { State }
+
+pub table ReplicaId | label: Str {
+  a                 | "A"
+  b                 | "B"
+  c                 | "C"
+}
+
+// A vote is a replica's whole state. A digest would be smaller, but could hide a difference.
+pub type Ballot { votes: [State?; 3] = [none, none, none] }
+  // A vote is never changed or withdrawn.
+  claim every method { @includes(old self) }
+
+pub type Verdict = undecided | agreed(State) | split
+
+pub fn Ballot.vote(self, voter: ReplicaId) -> State? { @votes[Int(voter)] }
+
+// Only a replica's first vote counts, so a repeated message can't make a majority.
+pub fn Ballot.cast(edit self, voter: ReplicaId, state: State) {
+  claim @vote(voter) == ((old self).vote(voter) else state)
+  claim every other: ReplicaId {
+    if other != voter { @vote(other) == (old self).vote(other) }
+  }
+
+  if @vote(voter) is none { @votes[Int(voter)] = state }
+}
+
+pub fn Ballot.verdict(self) -> Verdict {
+  claim every plan: State { (result == :agreed(plan)) == (@support(plan) >= 2) }
+  claim (result == :split) == every voter: ReplicaId { @stands_alone(voter) }
+
+  [a, b, c] = @votes
+  if a is some(plan) and (a == b or a == c) { return :agreed(plan) }
+  if b is some(plan) and b == c { return :agreed(plan) }
+  if a is none or b is none or c is none { :undecided } else { :split }
+}
+
+// The replica whose vote differs from one that the other two share.
+pub fn Ballot.outvoted(self) -> ReplicaId? {
+  claim every voter: ReplicaId {
+    (result == voter) == (@stands_alone(voter) and @verdict() is :agreed(_))
+  }
+
+  :agreed(plan) = @verdict() else return none
+  ReplicaId.all.first_where(voter => @vote(voter) is some(state) and state != plan)
+}
+
+pub fn Ballot.has_mismatch(self) -> Bool {
+  claim result == any voter: ReplicaId {
+    @vote(voter) is some(state) and @support(state) < @vote_count()
+  }
+
+  [a, b, c] = @votes
+  conflict(a, b) or conflict(a, c) or conflict(b, c)
+}
+
+fn conflict(one: State?, other: State?) -> Bool {
+  one is not none and other is not none and one != other
+}
+
+pub fn Ballot.vote_count(self) -> Int { @votes.count(vote => vote is not none) }
+
+// How many replicas voted for exactly this state.
+pub spec fn Ballot.support(self, state: State) -> Int {
+  Int(@vote(:a) == state) + Int(@vote(:b) == state) + Int(@vote(:c) == state)
+}
+
+pub spec fn Ballot.stands_alone(self, voter: ReplicaId) -> Bool {
+  @vote(voter) is some(state) and @support(state) == 1
+}
+
+// Whether this ballot has every vote that `part` has.
+pub spec fn Ballot.includes(self, part: Ballot) -> Bool {
+  every voter: ReplicaId { part.vote(voter) is none or part.vote(voter) == @vote(voter) }
+}
+
+// If two replicas voted for the right answer, then whichever votes have been heard, no other plan
+// wins, neither of the two is blamed, and release isn't halted.
+pub proof fn one_bad_replica_is_harmless(cast: Ballot, heard: Ballot, right: State) {
+  require cast.includes(heard), cast.support(right) >= 2
+
+  claim heard.verdict() == :undecided or heard.verdict() == :agreed(right)
+  claim if heard.outvoted() is some(blamed) { cast.vote(blamed) != right }
+}
+
+// Replicas that have heard different votes never reach different verdicts or blame different
+// machines.
+pub proof fn lost_votes_only_delay(cast: Ballot, heard: Ballot) {
+  require cast.includes(heard)
+
+  claim heard.verdict() == :undecided or heard.verdict() == cast.verdict()
+  claim heard.outvoted() is none or heard.outvoted() == cast.outvoted()
+}
+
+pub proof fn a_split_blames_nobody(ballot: Ballot) {
+  claim if ballot.verdict() == :split { ballot.outvoted() is none }
+}

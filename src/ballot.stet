@@ -7,6 +7,12 @@ pub table ReplicaId | label: Str {
   c                 | "C"
 }
 
+pub table ReplicaId.peers(self) -> (ReplicaId, ReplicaId) {
+  :a => (:b, :c)
+  :b => (:a, :c)
+  :c => (:a, :b)
+}
+
 // A vote is a replica's whole state. A digest would be smaller, but could hide a difference.
 pub type Ballot { votes: [State?; 3] = [none, none, none] }
   // A vote is never changed or withdrawn.
@@ -55,7 +61,8 @@ pub fn Ballot.has_mismatch(self) -> Bool {
   conflict(a, b) or conflict(a, c) or conflict(b, c)
 }
 
-fn conflict(one: State?, other: State?) -> Bool {
+// Whether both are known, and they differ.
+pub fn conflict<T: Equal>(one: T?, other: T?) -> Bool {
   one is not none and other is not none and one != other
 }
 

@@ -1,0 +1,120 @@
+// The replicas' saved histories between two checkpoints, and the search through them.
+import ./ballot { ReplicaId, conflict }
+import ./planner { Field, State }
+
+// A log position counts the commands that have been applied, so the first command ends at 1. Each
+// history has a state for every position after `start`, up to and including `end`.
+pub type Histories {
+  pub readonly start: Size,
+  pub readonly end: Size,
+  saved: [List<State>?; 3] = [none, none, none],
+}
+  claim every history in @saved {
+    if history is some(states) { states.size == @end - @start }
+  }
+
+// `values` has each replica's value for the field, or none if its history wasn't searched.
+pub data Difference { position: Size, field: Field, values: [Int?; 3] }
+
+pub fn Histories.new(start: Size, end: Size) -> Histories { Histories { start, end } }
+
+pub fn Histories.has(self, owner: ReplicaId) -> Bool { @saved[Int(owner)] is not none }
+
+pub fn Histories.count(self) -> Int { ReplicaId.all.count(owner => @has(owner)) }
+
+// A history is ignored if its owner has sent one already, or if it doesn't span the interval.
+pub fn Histories.add(edit self, owner: ReplicaId, take states: List<State>) {
+  if not @has(owner) and states.size == @end - @start { @saved[Int(owner)] = states }
+}
+
+pub fn Histories.state(self, owner: ReplicaId, position: Int) -> State? {
+  if position <= @start or position > @end { return none }
+  if @saved[Int(owner)] is some(states) { states[position - @start - 1] } else { none }
+}
+
+// This has to be a scan. A later command can overwrite a difference and another can then arise, so
+// a binary search could miss the first.
+pub fn Histories.first_difference(self) -> Difference? {
+  claim (result is none) == every position in @start + 1..=@end { @match_at(position) }
+  claim if result is some(found) {
+    @start < found.position <= @end
+      and @is_described_by(found)
+      and every earlier in @start + 1..found.position { @match_at(earlier) }
+  }
+
+  for previous in @start..@end {
+    if @difference_at(previous + 1) is some(found) { return found }
+  }
+
+  none
+}
+
+// The first place where the other two match and the suspect doesn't.
+pub fn Histories.first_outvoted(self, suspect: ReplicaId) -> Difference? {
+  claim (result is none)
+    == every position in @start + 1..=@end { not @is_outvoted_at(suspect, position) }
+  claim if result is some(found) {
+    @is_outvoted_at(suspect, found.position)
+      and @is_described_by(found)
+      and every earlier in @start + 1..found.position { not @is_outvoted_at(suspect, earlier) }
+  }
+
+  for previous in @start..@end {
+    if @is_outvoted_at(suspect, previous + 1) { return @difference_at(previous + 1) }
+  }
+
+  none
+}
+
+fn Histories.is_outvoted_at(self, suspect: ReplicaId, position: Int) -> Bool {
+  (one, other) = suspect.peers()
+  own = @state(suspect, position) else return false
+  shared_state = @state(one, position) else return false
+  own != shared_state and @state(other, position) == shared_state
+}
+
+fn Histories.difference_at(self, position: Size) -> Difference? {
+  claim (result is none) == @match_at(position)
+  claim if result is some(found) { found.position == position and @is_described_by(found) }
+
+  for field in Field.all {
+    a = @value(:a, position, field)
+    b = @value(:b, position, field)
+    c = @value(:c, position, field)
+    if conflict(a, b) or conflict(a, c) or conflict(b, c) {
+      return Difference { position, field, values: [a, b, c] }
+    }
+  }
+
+  none
+}
+
+fn Histories.value(self, owner: ReplicaId, position: Int, field: Field) -> Int? {
+  @state(owner, position)?.get(field)
+}
+
+// Whether all the histories at hand have the same whole state at this position.
+pub spec fn Histories.match_at(self, position: Int) -> Bool {
+  every one: ReplicaId, other: ReplicaId {
+    if @state(one, position) is some(x) and @state(other, position) is some(y) { x == y }
+  }
+}
+
+spec fn Histories.field_matches(self, position: Int, field: Field) -> Bool {
+  every one: ReplicaId, other: ReplicaId {
+    if @state(one, position) is some(x) and @state(other, position) is some(y) {
+      x.get(field) == y.get(field)
+    }
+  }
+}
+
+// Whether `found` names the first field that differs at its position, with the values saved there.
+pub spec fn Histories.is_described_by(self, found: Difference) -> Bool {
+  not @field_matches(found.position, found.field)
+    and (every field: Field {
+      if Int(field) < Int(found.field) { @field_matches(found.position, field) }
+    })
+    and every owner: ReplicaId {
+      found.values[Int(owner)] == @state(owner, found.position)?.get(found.field)
+    }
+}

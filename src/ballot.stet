@@ -20,6 +20,8 @@ pub type Ballot { votes: [State?; 3] = [none, none, none] }
 
 pub type Verdict = undecided | agreed(State) | split
 
+pub fn Ballot.new() -> Ballot { Ballot {} }
+
 pub fn Ballot.vote(self, voter: ReplicaId) -> State? { @votes[Int(voter)] }
 
 // Only a replica's first vote counts, so a repeated message can't make a majority.

@@ -1,0 +1,116 @@
+// The rules that each replica follows. It has no clock and no network: its caller lets it run a
+// command or hands it a message, and sends the messages that it returns to both of its peers.
+//
+// A replica runs commands up to a checkpoint, votes, and waits there. Once two votes match, it
+// releases that plan and continues from it, so all replicas start each interval from one state.
+import ./ballot { Ballot, ReplicaId }
+import ./history { Histories }
+import ./planner { Command, State }
+
+// The number of commands between checkpoints.
+pub type Interval = Int where it >= 1
+
+// Checkpoints are numbered from 0. All replicas have the same log and interval, so a number stands
+// for the same log position on each.
+pub type Message = vote(checkpoint: Size, State)
+
+// What one replica knows about a checkpoint.
+pub data Checkpoint { histories: Histories, ballot: Ballot = Ballot.new() }
+
+pub fn Checkpoint.position(self) -> Size { @histories.end }
+
+pub type Status = running | waiting | halted | finished
+
+pub type Replica {
+  pub readonly id: ReplicaId,
+  log: Frozen<List<Command>>,
+  pub readonly checkpoints: List<Checkpoint>,
+  // The plan for each checkpoint that it has passed.
+  pub readonly released: List<State> = [],
+  // The working memory, which is where errors strike.
+  pub readonly state: State = State {},
+  // The state after each command since the last checkpoint, until it votes on the next.
+  trail: List<State> = [],
+}
+  claim @released.size <= @checkpoints.size
+
+  // Every released plan has the votes of two replicas at its checkpoint.
+  claim every number, plan in @released { @checkpoints[number].ballot.support(plan) >= 2 }
+
+  // Nothing is released at or after a three-way disagreement.
+  claim every number, checkpoint in @checkpoints {
+    if checkpoint.ballot.verdict() == :split { @released.size <= number }
+  }
+
+  // A released plan is never changed or taken back.
+  claim every method { @released.starts_with(old @released) }
+
+// There's a checkpoint after every `interval` commands, and one at the end of the log.
+pub fn Replica.new(id: ReplicaId, log: Frozen<List<Command>>, interval: Interval) -> Replica {
+  var checkpoints = List<Checkpoint>()
+  for start in 0..log.size by interval {
+    end = start + min(interval, log.size - start)
+    checkpoints.push(Checkpoint { histories: Histories.new(start, end) })
+  }
+
+  Replica { id, log, checkpoints }
+}
+
+pub fn Replica.status(self) -> Status {
+  current = @checkpoints.get(@released.size) else return :finished
+  if current.ballot.vote(@id) is none { return :running }
+  if current.ballot.verdict() == :split { :halted } else { :waiting }
+}
+
+// Runs the next command, if the replica is running. `memory` is given the new log position and the
+// result, and returns what the machine's memory then holds.
+pub fn Replica.step(edit self, memory: fn(Size, State) -> State) -> List<Message> {
+  claim @starts_from_any_new_plan(old self)
+
+  if @status() != :running { return [] }
+  number = @released.size
+  position = @checkpoints[number].histories.start + @trail.size + 1
+
+  // Only a damaged state makes the planner refuse a command of a checked log. The state then stays
+  // as it was, for the vote to judge.
+  @state.apply(@log[position - 1]) catch _ {}
+  @state = memory(position, @state)
+  @trail.push(@state)
+  if position < @checkpoints[number].position() { return [] }
+
+  vote = @state
+  @checkpoints[number].histories.add(@id, replace(edit @trail, []))
+  @checkpoints[number].ballot.cast(@id, vote)
+  @release_if_agreed()
+  [:vote(number, vote)]
+}
+
+// Messages may come in any order, and any number of times.
+pub fn Replica.receive(edit self, sender: ReplicaId, message: Message) -> List<Message> {
+  claim @starts_from_any_new_plan(old self)
+
+  :vote(number, state) = message
+  if sender == @id or number >= @checkpoints.size { return [] }
+  @checkpoints[number].ballot.cast(sender, state)
+  @release_if_agreed()
+  []
+}
+
+// A replica that's behind still computes its own vote first, so that its errors are found too.
+fn Replica.release_if_agreed(edit self) {
+  claim @starts_from_any_new_plan(old self)
+
+  if @status() != :waiting { return }
+  :agreed(plan) = @checkpoints[@released.size].ballot.verdict() else return
+  @released.push(plan)
+  @state = plan  // This restores an outvoted replica, and changes nothing on the other two.
+}
+
+pub fn Replica.was_restored_at(self, number: Size) -> Bool {
+  number < @released.size and @checkpoints[number].ballot.outvoted() == @id
+}
+
+// Whether a replica that has just passed a checkpoint holds exactly the agreed state.
+pub spec fn Replica.starts_from_any_new_plan(self, before: Replica) -> Bool {
+  @released.size == before.released.size or @released.last() == @state
+}

@@ -1,0 +1,79 @@
+// Five commands, with checkpoints after the second, the fourth and the fifth.
+fn replica_named(id: ReplicaId) -> Replica {
+  Replica.new(id, Frozen.of(List.filled(5, Command { action: :load, amount: 10 })), 2)
+}
+
+fn fuel(grams: Int) -> State { State { fuel: grams } }
+
+// Runs to the next checkpoint, and returns what the replica sends. Each command's fuel comes out
+// too high by `error`.
+fn run(edit replica: Replica, error: Int = 0) -> List<Message> {
+  var sent = List<Message>()
+  while sent.is_empty() and replica.status() == :running {
+    sent = replica.step((_, state) => fuel(state.fuel + error))
+  }
+
+  sent
+}
+
+test "the end of the log is always a checkpoint" {
+  expect replica_named(:a).checkpoints.map(checkpoint => checkpoint.position()) == [2, 4, 5]
+}
+
+test "a replica votes at a checkpoint, and waits there for a match" {
+  var a = replica_named(:a)
+  expect run(edit a) == [:vote(0, fuel(20))]
+  expect a.step((_, state) => state).is_empty()
+  expect a.status() == :waiting and a.released.is_empty() and a.state == fuel(20)
+
+  _ = a.receive(:c, :vote(0, fuel(20)))
+  expect a.status() == :running and a.released == [fuel(20)]
+}
+
+test "the same state at another log position isn't a match" {
+  var a = replica_named(:a)
+  _ = run(edit a)
+  _ = a.receive(:b, :vote(each(1, 99), fuel(20)))
+  expect a.released.is_empty()
+}
+
+test "a message in its own name can't stand in for a replica's vote" {
+  var a = replica_named(:a)
+  _ = a.receive(:a, :vote(0, fuel(99)))
+  expect run(edit a) == [:vote(0, fuel(20))]
+}
+
+test "an outvoted replica releases the others' plan, and continues from it" {
+  var b = replica_named(:b)
+  _ = run(edit b, error: 1)
+  _ = b.receive(:a, :vote(0, fuel(20)))
+  expect b.status() == :waiting and not b.was_restored_at(0)
+
+  _ = b.receive(:c, :vote(0, fuel(20)))
+  expect b.released == [fuel(20)] and b.was_restored_at(0)
+  expect run(edit b) == [:vote(1, fuel(40))]
+}
+
+test "a replica that's behind checks its own work against votes that came early" {
+  var c = replica_named(:c)
+  for number, grams in [20, 40, 50] {
+    for peer in [ReplicaId.a, :b] { _ = c.receive(peer, :vote(number, fuel(grams))) }
+  }
+
+  expect c.released.is_empty()
+  for error in [0, 1, 0] { _ = run(edit c, error) }
+  expect c.status() == :finished and c.released == [fuel(20), fuel(40), fuel(50)]
+  expect c.was_restored_at(1) and not c.was_restored_at(0) and not c.was_restored_at(2)
+}
+
+test "a three-way disagreement halts a replica for good" {
+  var a = replica_named(:a)
+  _ = run(edit a)
+  _ = a.receive(:b, :vote(0, fuel(21)))
+  _ = a.receive(:c, :vote(0, fuel(22)))
+  for number in 0..3 {
+    for peer in [ReplicaId.b, :c] { _ = a.receive(peer, :vote(number, fuel(20))) }
+  }
+
+  expect a.status() == :halted and a.released.is_empty() and not a.was_restored_at(0)
+}

@@ -20,6 +20,8 @@ pub fn Histories.new(start: Size, end: Size) -> Histories { Histories { start, e
 
 pub fn Histories.has(self, owner: ReplicaId) -> Bool { @saved[Int(owner)] is not none }
 
+pub fn Histories.get(self, owner: ReplicaId) -> List<State>? { @saved[Int(owner)] }
+
 pub fn Histories.count(self) -> Int { ReplicaId.all.count(owner => @has(owner)) }
 
 // A history is ignored if its owner has sent one already, or if it doesn't span the interval.

@@ -3,7 +3,9 @@
 //
 // A replica runs commands up to a checkpoint, votes, and waits there. Once two votes match, it
 // releases that plan and continues from it, so all replicas start each interval from one state.
-import ./ballot { Ballot, ReplicaId }
+// If it sees two votes differ, it shares its history of the interval, for every replica to search.
+import ./ballot { ReplicaId }
+import ./checkpoint { Checkpoint }
 import ./history { Histories }
 import ./planner { Command, State }
 
@@ -12,12 +14,8 @@ pub type Interval = Int where it >= 1
 
 // Checkpoints are numbered from 0. All replicas have the same log and interval, so a number stands
 // for the same log position on each.
-pub type Message = vote(checkpoint: Size, State)
-
-// What one replica knows about a checkpoint.
-pub data Checkpoint { histories: Histories, ballot: Ballot = Ballot.new() }
-
-pub fn Checkpoint.position(self) -> Size { @histories.end }
+pub data Message { checkpoint: Size, content: Content }
+pub type Content = vote(State) | history(List<State>)
 
 pub type Status = running | waiting | halted | finished
 
@@ -82,18 +80,33 @@ pub fn Replica.step(edit self, memory: fn(Size, State) -> State) -> List<Message
   @checkpoints[number].histories.add(@id, replace(edit @trail, []))
   @checkpoints[number].ballot.cast(@id, vote)
   @release_if_agreed()
-  [:vote(number, vote)]
+  var messages: List<Message> = [Message { checkpoint: number, content: :vote(vote) }]
+  messages.append(@share_history_if_needed(number))
+  messages
 }
 
 // Messages may come in any order, and any number of times.
-pub fn Replica.receive(edit self, sender: ReplicaId, message: Message) -> List<Message> {
+pub fn Replica.receive(edit self, sender: ReplicaId, take message: Message) -> List<Message> {
   claim @starts_from_any_new_plan(old self)
 
-  :vote(number, state) = message
+  number = message.checkpoint
   if sender == @id or number >= @checkpoints.size { return [] }
-  @checkpoints[number].ballot.cast(sender, state)
+  match take message.content {
+    :vote(state) => @checkpoints[number].ballot.cast(sender, state)
+    :history(states) => @checkpoints[number].histories.add(sender, states)
+  }
+
   @release_if_agreed()
-  []
+  @share_history_if_needed(number)
+}
+
+// A late vote can show a mismatch long after a plan's release, so histories are kept.
+fn Replica.share_history_if_needed(edit self, number: Size) -> List<Message> {
+  edit checkpoint = @checkpoints[number]
+  if checkpoint.has_shared_history or not checkpoint.ballot.has_mismatch() { return [] }
+  states = checkpoint.histories.get(@id) else return []
+  checkpoint.has_shared_history = true
+  [Message { checkpoint: number, content: :history(states) }]
 }
 
 // A replica that's behind still computes its own vote first, so that its errors are found too.

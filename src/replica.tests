@@ -5,6 +5,12 @@ fn replica_named(id: ReplicaId) -> Replica {
 
 fn fuel(grams: Int) -> State { State { fuel: grams } }
 
+fn vote(checkpoint: Size, state: State) -> Message { Message { checkpoint, content: :vote(state) } }
+
+fn history_of(checkpoint: Size, levels: [Int]) -> Message {
+  Message { checkpoint, content: :history(levels.map(grams => fuel(grams))) }
+}
+
 // Runs to the next checkpoint, and returns what the replica sends. Each command's fuel comes out
 // too high by `error`.
 fn run(edit replica: Replica, error: Int = 0) -> List<Message> {
@@ -22,42 +28,42 @@ test "the end of the log is always a checkpoint" {
 
 test "a replica votes at a checkpoint, and waits there for a match" {
   var a = replica_named(:a)
-  expect run(edit a) == [:vote(0, fuel(20))]
+  expect run(edit a) == [vote(0, fuel(20))]
   expect a.step((_, state) => state).is_empty()
   expect a.status() == :waiting and a.released.is_empty() and a.state == fuel(20)
 
-  _ = a.receive(:c, :vote(0, fuel(20)))
+  _ = a.receive(:c, vote(0, fuel(20)))
   expect a.status() == :running and a.released == [fuel(20)]
 }
 
 test "the same state at another log position isn't a match" {
   var a = replica_named(:a)
   _ = run(edit a)
-  _ = a.receive(:b, :vote(each(1, 99), fuel(20)))
+  _ = a.receive(:b, vote(each(1, 99), fuel(20)))
   expect a.released.is_empty()
 }
 
 test "a message in its own name can't stand in for a replica's vote" {
   var a = replica_named(:a)
-  _ = a.receive(:a, :vote(0, fuel(99)))
-  expect run(edit a) == [:vote(0, fuel(20))]
+  _ = a.receive(:a, vote(0, fuel(99)))
+  expect run(edit a) == [vote(0, fuel(20))]
 }
 
 test "an outvoted replica releases the others' plan, and continues from it" {
   var b = replica_named(:b)
   _ = run(edit b, error: 1)
-  _ = b.receive(:a, :vote(0, fuel(20)))
+  _ = b.receive(:a, vote(0, fuel(20)))
   expect b.status() == :waiting and not b.was_restored_at(0)
 
-  _ = b.receive(:c, :vote(0, fuel(20)))
+  _ = b.receive(:c, vote(0, fuel(20)))
   expect b.released == [fuel(20)] and b.was_restored_at(0)
-  expect run(edit b) == [:vote(1, fuel(40))]
+  expect run(edit b) == [vote(1, fuel(40))]
 }
 
 test "a replica that's behind checks its own work against votes that came early" {
   var c = replica_named(:c)
   for number, grams in [20, 40, 50] {
-    for peer in [ReplicaId.a, :b] { _ = c.receive(peer, :vote(number, fuel(grams))) }
+    for peer in [ReplicaId.a, :b] { _ = c.receive(peer, vote(number, fuel(grams))) }
   }
 
   expect c.released.is_empty()
@@ -69,11 +75,55 @@ test "a replica that's behind checks its own work against votes that came early"
 test "a three-way disagreement halts a replica for good" {
   var a = replica_named(:a)
   _ = run(edit a)
-  _ = a.receive(:b, :vote(0, fuel(21)))
-  _ = a.receive(:c, :vote(0, fuel(22)))
+  _ = a.receive(:b, vote(0, fuel(21)))
+  _ = a.receive(:c, vote(0, fuel(22)))
   for number in 0..3 {
-    for peer in [ReplicaId.b, :c] { _ = a.receive(peer, :vote(number, fuel(20))) }
+    for peer in [ReplicaId.b, :c] { _ = a.receive(peer, vote(number, fuel(20))) }
   }
 
   expect a.status() == :halted and a.released.is_empty() and not a.was_restored_at(0)
+}
+
+test "a replica shares its history once, and only after a mismatch" {
+  var a = replica_named(:a)
+  _ = run(edit a)
+  expect a.receive(:b, vote(0, fuel(20))).is_empty()
+
+  // It has moved on by the time that the third vote comes.
+  _ = run(edit a)
+  expect a.receive(:c, vote(0, fuel(22))) == [history_of(0, [10, 20])]
+  expect a.receive(:c, vote(0, fuel(22))).is_empty()
+}
+
+test "an outvoted replica shares the history that it had before it was restored" {
+  var b = replica_named(:b)
+  for peer in [ReplicaId.a, :c] { _ = b.receive(peer, vote(0, fuel(20))) }
+  expect run(edit b, error: 1) == [vote(0, fuel(22)), history_of(0, [11, 22])]
+}
+
+test "a diagnosis improves as histories arrive" {
+  var a = replica_named(:a)
+  _ = run(edit a)
+  _ = a.receive(:b, vote(0, fuel(21)))
+  expect a.checkpoints[0].diagnose() is none
+
+  _ = a.receive(:b, history_of(0, [10, 21]))
+  partial = a.checkpoints[0].diagnose() else panic("two histories differ")
+  expect partial.earliest.position == 2 and partial.blame is none
+
+  // C's error at the first command was gone by the checkpoint.
+  _ = a.receive(:c, history_of(0, [99, 20]))
+  _ = a.receive(:c, vote(0, fuel(20)))
+  full = a.checkpoints[0].diagnose() else panic("three histories differ")
+  expect full.earliest.position == 1 and full.earliest.values == [10, 10, 99]
+  expect full.blame?.replica == :b and full.blame?.drifted.position == 2
+}
+
+test "a three-way disagreement is located, but nobody is blamed" {
+  var a = replica_named(:a)
+  _ = run(edit a)
+  for message in [vote(0, fuel(21)), history_of(0, [11, 21])] { _ = a.receive(:b, message) }
+  for message in [vote(0, fuel(22)), history_of(0, [10, 22])] { _ = a.receive(:c, message) }
+  diagnosis = a.checkpoints[0].diagnose() else panic("three histories differ")
+  expect diagnosis.earliest.position == 1 and diagnosis.blame is none
 }

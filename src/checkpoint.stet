@@ -1,0 +1,50 @@
+// What one replica knows about a checkpoint, and the diagnosis that it draws from that.
+import ./ballot { Ballot, ReplicaId }
+import ./history { Difference, Histories }
+
+pub data Checkpoint {
+  histories: Histories,
+  ballot: Ballot = Ballot.new(),
+  has_shared_history: Bool = false,
+}
+
+pub fn Checkpoint.position(self) -> Size { @histories.end }
+
+pub data Diagnosis {
+  // The position of the last matching checkpoint, or 0 for the start of the log.
+  since: Size,
+  earliest: Difference,
+  // This is none unless all three histories were searched.
+  blame: Blame?,
+}
+
+// The outvoted replica, and where the other two first matched against it. That can be later than
+// the earliest difference, if another replica had an error that was overwritten.
+pub data Blame { replica: ReplicaId, drifted: Difference }
+
+// Returns none if the votes match, or until the histories at hand show a difference.
+pub fn Checkpoint.diagnose(self) -> Diagnosis? {
+  claim (result is not none)
+    == (@ballot.has_mismatch() and @histories.first_difference() is not none)
+
+  claim if result is some(found) {
+    found.since == @histories.start and found.earliest == @histories.first_difference()
+  }
+
+  // Only a replica that two matching votes stand against is blamed.
+  claim if result?.blame is some(blame) {
+    @ballot.stands_alone(blame.replica) and @ballot.verdict() is :agreed(_)
+  }
+
+  if not @ballot.has_mismatch() { return none }
+  Diagnosis {
+    since: @histories.start,
+    earliest: try @histories.first_difference(),
+    blame: @blame(),
+  }
+}
+
+fn Checkpoint.blame(self) -> Blame? {
+  replica = try @ballot.outvoted()
+  Blame { replica, drifted: try @histories.first_outvoted(replica) }
+}

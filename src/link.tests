@@ -1,0 +1,77 @@
+import ./planner { State }
+
+fn vote(checkpoint: Size) -> Message { Message { checkpoint, content: :vote(State { fuel: 7 }) } }
+
+fn frame_from(edit link: Link, now: Int) -> List<u8> {
+  link.next_frame(now) else panic("nothing is due")
+}
+
+test "a message is repeated until it's acknowledged" {
+  var sender = Link.new(10), receiver = Link.new(10)
+  sender.queue(vote(0))
+  _lost = frame_from(edit sender, 0)
+  expect sender.next_frame(9) is none
+  expect receiver.accept(frame_from(edit sender, 10)) == [vote(0)]
+
+  _lost_acknowledgment = frame_from(edit receiver, 11)
+  expect receiver.accept(frame_from(edit sender, 20)).is_empty()
+  expect sender.accept(frame_from(edit receiver, 21)).is_empty()
+  expect sender.due_at() is none and receiver.due_at() is none
+}
+
+test "a frame with any one bit flipped, or cut short, is ignored" {
+  var sender = Link.new(10), receiver = Link.new(10)
+  sender.queue(vote(0))
+  frame = frame_from(edit sender, 0)
+  for at in 0..frame.size {
+    expect receiver.accept(frame[..at]).is_empty()
+    for bit in 0..8 {
+      var damaged = copy frame
+      damaged[at] ^= u8(1) << bit
+      expect receiver.accept(damaged).is_empty()
+    }
+  }
+
+  expect receiver.accept(frame) == [vote(0)]
+}
+
+type End = left | right
+
+// Any frame that was ever sent can be delivered at any time, or never.
+type Event = queue(End, count: u8) | transmit(End) | deliver(End, frame: u8)
+
+test "each end gets the other's messages once and in order" (events: List<Event>) {
+  var links = [Link.new(2), Link.new(2)]
+  var queued = [List<Message>(), List<Message>()], got = [List<Message>(), List<Message>()]
+  var sent = [List<List<u8>>(), List<List<u8>>()]
+  var now = 0
+  for event in events {
+    now += 1
+    match event {
+      :queue(end, count) => for _ in 0..count {
+        message = vote(queued[Int(end)].size)
+        queued[Int(end)].push(message)
+        links[Int(end)].queue(message)
+      }
+      :transmit(end) => if links[Int(end)].next_frame(now) is some(frame) {
+        sent[Int(end)].push(frame)
+      }
+      :deliver(end, choice) => {
+        frames = sent[1 - Int(end)]
+        if frames.is_empty() { continue }
+        got[Int(end)].append(links[Int(end)].accept(frames[Int(choice) % frames.size]))
+      }
+    }
+  }
+
+  // The network then recovers.
+  while links.any(link => link.due_at() is not none) {
+    now += 1
+    for end in 0..2 {
+      frame = links[end].next_frame(now) else continue
+      got[1 - end].append(links[1 - end].accept(frame))
+    }
+  }
+
+  expect got[0] == queued[1] and got[1] == queued[0]
+}

@@ -1,0 +1,105 @@
+// A simulated network that loses, repeats, damages, delays and reorders frames, and cuts replicas
+// off. Its seed decides every fault, so a run can be repeated.
+import random
+import ./ballot { ReplicaId }
+
+pub type Percent = Int where 0 <= it <= 100
+pub type Delay = u32 where it >= 1
+
+// Nothing reaches or leaves the replica from tick `start` until just before `end`, or for good.
+pub data Outage { replica: ReplicaId, start: u32, end: u32? }
+
+pub data Conditions {
+  loss: Percent = 0,
+  duplication: Percent = 0,
+  damage: Percent = 0,
+  max_delay: Delay = 1,
+  outages: List<Outage> = [],
+}
+
+pub data Delivery { arrives_at: Int, sender: ReplicaId, receiver: ReplicaId, frame: List<u8> }
+
+// Counts of frames.
+pub data Traffic {
+  sent: Int = 0,
+  lost: Int = 0,
+  duplicated: Int = 0,
+  damaged: Int = 0,
+  cut_off: Int = 0,
+}
+
+pub type Network {
+  conditions: Conditions,
+  rng: random.Rng,
+  in_flight: Heap<Delivery> = Heap(),
+  pub readonly traffic: Traffic = Traffic {},
+}
+
+pub fn Network.new(take conditions: Conditions, take rng: random.Rng) -> Network {
+  Network { conditions, rng }
+}
+
+pub fn Network.send(edit self, now: Int, sender: ReplicaId, receiver: ReplicaId, frame: [u8]) {
+  @traffic.sent += 1
+  if @happens(@conditions.loss) {
+    @traffic.lost += 1
+    return
+  }
+
+  @launch(now, sender, receiver, copy frame)
+  if @happens(@conditions.duplication) {
+    @traffic.duplicated += 1
+    @launch(now, sender, receiver, copy frame)
+  }
+}
+
+fn Network.launch(
+  edit self,
+  now: Int,
+  sender: ReplicaId,
+  receiver: ReplicaId,
+  take frame: List<u8>,
+) {
+  arrives_at = now + 1 + @rng.below(@conditions.max_delay)
+  if [now, arrives_at].any(time => @outage_at(time, sender, receiver) is not none) {
+    @traffic.cut_off += 1
+    return
+  }
+
+  if @happens(@conditions.damage) {
+    @traffic.damaged += 1
+    bit = @rng.below(frame.size * 8)
+    frame[bit / 8] ^= u8(1) << (bit % 8)
+  }
+
+  @in_flight.push(Delivery { arrives_at, sender, receiver, frame }, arrives_before)
+}
+
+fn Network.happens(edit self, chance: Percent) -> Bool { @rng.below(100) < chance }
+
+fn arrives_before(one: Delivery, other: Delivery) -> Bool { one.arrives_at < other.arrives_at }
+
+pub fn Network.next_arrival(self) -> Int? { @in_flight.peek()?.arrives_at }
+
+pub fn Network.take_arrived(edit self, now: Int) -> Delivery? {
+  if (try @next_arrival()) <= now { @in_flight.pop(arrives_before) } else { none }
+}
+
+fn Network.outage_at(self, time: Int, one: ReplicaId, other: ReplicaId) -> Outage? {
+  @conditions.outages.first_where(outage => {
+    (outage.replica == one or outage.replica == other) and outage.covers(time)
+  })
+}
+
+fn Outage.covers(self, time: Int) -> Bool {
+  @start <= time and if @end is some(end) { time < end } else { true }
+}
+
+// The first tick from `time` on at which a frame between two replicas has a chance, or none if it
+// never will again.
+pub fn Network.next_chance(self, time: Int, one: ReplicaId, other: ReplicaId) -> Int? {
+  if @conditions.loss == 100 or @conditions.damage == 100 { return none }
+  var open_at = time
+  while @outage_at(open_at, one, other) is some(outage) { open_at = try outage.end }
+  open_at
+}

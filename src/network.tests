@@ -1,0 +1,48 @@
+fn network_with(conditions: Conditions) -> Network { Network.new(conditions, random.new(1)) }
+
+// Sends the bytes 0 to 199 from A to B, each at that tick, and lists what arrives in order.
+fn arrivals(conditions: Conditions) -> List<Int> {
+  var network = network_with(conditions), arrived = List<Int>()
+  for now in 0..300 {
+    while network.take_arrived(now) is some(delivery) { arrived.push(delivery.frame[0]) }
+    if now < 200 { network.send(now, :a, :b, [u8(now)]) }
+  }
+
+  arrived
+}
+
+const in_order = List.filled_by(200, index => index)
+
+test "a perfect network delivers everything in order" { expect arrivals(Conditions {}) == in_order }
+
+test "frames are lost, duplicated and damaged as often as asked" {
+  expect 130 <= arrivals(Conditions { loss: 25 }).size <= 170
+  expect arrivals(Conditions { loss: 100 }).is_empty()
+  expect arrivals(Conditions { duplication: 100 }) == in_order.flat_map(index => [index, index])
+  for index, byte in arrivals(Conditions { damage: 100 }) { expect byte != index }
+}
+
+test "delays reorder frames" {
+  arrived = arrivals(Conditions { max_delay: 20 })
+  expect arrived != in_order and arrived.sorted() == in_order
+}
+
+test "an outage at either end stops frames that leave or arrive during it" {
+  outage = Outage { replica: each(ReplicaId.a, :b), start: 10, end: 20 }
+  expect arrivals(Conditions { outages: [outage] }) == in_order[..9] + in_order[20..]
+  expect arrivals(Conditions { outages: [Outage { ..outage, replica: :c }] }) == in_order
+}
+
+test "the next chance comes after every outage in the way" {
+  network = network_with(Conditions {
+    outages: [
+      Outage { replica: :b, start: 15, end: 30 },
+      Outage { replica: :a, start: 10, end: 20 },
+      Outage { replica: :c, start: 20, end: none },
+    ],
+  })
+
+  expect network.next_chance(9, :a, :b) == 9
+  expect network.next_chance(10, :a, :b) == 30
+  expect network.next_chance(10, :a, :c) is none
+}

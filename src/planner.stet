@@ -25,6 +25,21 @@ pub fn State.get(self, field: Field) -> Int {
   }
 }
 
+pub fn State.set(edit self, field: Field, value: Int) {
+  claim every other: Field {
+    @get(other) == if other == field { value } else { (old self).get(other) }
+  }
+
+  match field {
+    :clock => @clock = value
+    :dry_mass => @dry_mass = value
+    :fuel => @fuel = value
+    :exhaust_speed => @exhaust_speed = value
+    :delta_v => @delta_v = value
+    :last_burn => @last_burn = value
+  }
+}
+
 // The bound keeps the product of an amount and a mass within an i128.
 pub const max_amount = 1_000_000_000_000_000
 pub type Amount = Int where 0 <= it <= max_amount

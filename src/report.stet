@@ -1,0 +1,118 @@
+// Words a run's findings for the person who ran it.
+import ./ballot { Ballot, ReplicaId }
+import ./checkpoint { Diagnosis }
+import ./findings { Finding }
+import ./history { Difference }
+import ./memory { Strike }
+import ./planner { Command, Field, State }
+import ./simulation { Run }
+
+pub type Outcome = all_released | halted | stalled | wrong_plan
+
+pub data Report { text: Text, outcome: Outcome }
+
+pub fn of(run: Run, log: [Command]) -> Report {
+  found = findings.collect(run.replicas)
+  var text = ""
+  for strike in run.strikes { text.add(strike_line(strike)) }
+  if not run.strikes.is_empty() { text.add("\n") }
+  for finding in found { text.add(checkpoint_lines(finding, log)) }
+
+  traffic = run.traffic
+  text.add("\nNetwork: {traffic.sent} frames in {run.ticks} ticks; {traffic.lost} lost, ")
+  text.add(
+    "{traffic.duplicated} duplicated, {traffic.damaged} damaged, {traffic.cut_off} cut off\n"
+  )
+
+  released = found.count(finding => finding.plan is not none)
+  total = run.replicas[0].checkpoints.size
+  text.add("Result: {released} of {total.with_noun("plan", "plans")} released\n")
+  if findings.first_wrong_plan(found, log) is some(position) {
+    text.add("WARNING: the plan at command {position} is wrong. ")
+    text.add("Two replicas had the same error, which no vote can catch.\n")
+    return Report { text, outcome: :wrong_plan }
+  }
+
+  if released == total { return Report { text, outcome: :all_released } }
+  Report {
+    text,
+    outcome: if found[released].ballot.verdict() == :split { :halted } else { :stalled },
+  }
+}
+
+fn strike_line(strike: Strike) -> Text {
+  flip = strike.flip
+  "Injected: bit {flip.bit} of {flip.replica.label}'s {flip.field.name} after command "
+    + "{flip.position} ({strike.before} became {strike.after})\n"
+}
+
+fn checkpoint_lines(finding: Finding, log: [Command]) -> Text {
+  ballot = finding.ballot
+  var text = "Checkpoint at command {finding.position}: {headline(finding)}\n"
+  if finding.plan is some(plan) { text.add("  plan: {fields(plan)}\n") }
+  if ballot.vote_count() == 2 { text.add("  no vote arrived from {voters(ballot, none)}\n") }
+
+  if finding.diagnosis is some(diagnosis) {
+    text.add(diagnosis_lines(diagnosis, log))
+  } else if ballot.has_mismatch() {
+    text.add("  no diagnosis: the histories that differ never arrived\n")
+  }
+
+  if ballot.outvoted() is some(outvoted) {
+    fate = if finding.is_restored { "and restored" } else { "but cut off before it was restored" }
+    text.add("  {outvoted.label} was outvoted, {fate}\n")
+  }
+
+  text
+}
+
+fn headline(finding: Finding) -> Text {
+  ballot = finding.ballot
+  if finding.plan is some(plan) { return "released, {voters(ballot, plan)} match" }
+  if ballot.verdict() == :split {
+    return "HALTED, all three replicas differ, so none is blamed"
+  }
+
+  if ballot.has_mismatch() { return "STALLED, two replicas differ, so neither is blamed" }
+  "STALLED, no replica had two votes to compare"
+}
+
+fn diagnosis_lines(diagnosis: Diagnosis, log: [Command]) -> Text {
+  earliest = diagnosis.earliest
+  since = if diagnosis.since == 0 { "the start" } else { "command {diagnosis.since}" }
+  var text = "  first difference since {since}: {difference_lines(earliest, log)}"
+  missing = ReplicaId.all.filter(id => earliest.values[Int(id)] is none)
+  if not missing.is_empty() {
+    text.add("    {names(missing)}'s history never arrived, and might differ earlier\n")
+  }
+
+  if diagnosis.blame is some(blame) and blame.drifted.position != earliest.position {
+    text.add("  {blame.replica.label} was first the odd one out at ")
+    text.add(difference_lines(blame.drifted, log))
+  }
+
+  text
+}
+
+fn difference_lines(difference: Difference, log: [Command]) -> Text {
+  values = ReplicaId.all.filter_map(id => {
+    difference.values[Int(id)].map(value => "{id.label}={value}")
+  })
+
+  "command {difference.position} ({log[difference.position - 1]}), field {difference.field.name}\n"
+    + "    {values.join(" ")}\n"
+}
+
+fn fields(state: State) -> Text {
+  Field.all.map(field => "{field.name}={state.get(field)}").join(" ")
+}
+
+fn voters(ballot: Ballot, vote: State?) -> Text {
+  names(ReplicaId.all.filter(id => ballot.vote(id) == vote))
+}
+
+// Returns "A", "A and B" or "A, B and C".
+fn names(replicas: [ReplicaId]) -> Text {
+  labels = replicas.map(id => id.label)
+  if labels is [a, b, c] { "{a}, {b} and {c}" } else { labels.join(" and ") }
+}

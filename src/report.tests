@@ -1,0 +1,100 @@
+import ./memory { Flip }
+import ./network { Conditions, Outage }
+import ./replica { Replica }
+import ./simulation { Scenario }
+
+// The mass is set twice, so an error in it can be overwritten.
+const log = [
+  Command { action: :mass, amount: 8 },
+  Command { action: :mass, amount: 16 },
+  Command { action: :load, amount: 32 },
+]
+
+const plan_line = "  plan: clock=0 dry_mass=16 fuel=32 exhaust_speed=0 delta_v=0 last_burn=0"
+
+fn flip(replica: ReplicaId, position: Size, field: Field) -> Flip {
+  Flip { replica, position, field, bit: 0 }
+}
+
+fn cut_off(replica: ReplicaId, start: u32) -> Outage { Outage { replica, start, end: none } }
+
+// Checks the outcome, and the lines about the log's one checkpoint.
+fn expect_report(flips: List<Flip>, outages: List<Outage>, outcome: Outcome, lines: [Str]) {
+  scenario = Scenario { log: copy log[..], interval: 3, flips, conditions: Conditions { outages } }
+  report = of(simulation.run(scenario), log)
+  expect report.outcome == outcome
+  expect report.text.lines().filter(line => line.starts_with("Check") or line.starts_with(" "))
+    == lines
+}
+
+test "an error that's overwritten before the checkpoint is no mismatch" {
+  expect_report([flip(:a, 1, :dry_mass)], [], :all_released, [
+    "Checkpoint at command 3: released, A, B and C match",
+    plan_line,
+  ])
+}
+
+test "the earliest difference and the outvoted replica's own are both named" {
+  expect_report([flip(:a, 1, :dry_mass), flip(:b, 3, :fuel)], [], :all_released, [
+    "Checkpoint at command 3: released, A and C match",
+    plan_line,
+    "  first difference since the start: command 1 (mass 8), field dry_mass",
+    "    A=9 B=8 C=8",
+    "  B was first the odd one out at command 3 (load 32), field fuel",
+    "    A=32 B=33 C=32",
+    "  B was outvoted, and restored",
+  ])
+}
+
+test "a three-way disagreement halts" {
+  expect_report([flip(:a, 2, :clock), flip(:b, 3, :fuel)], [], :halted, [
+    "Checkpoint at command 3: HALTED, all three replicas differ, so none is blamed",
+    "  first difference since the start: command 2 (mass 16), field clock",
+    "    A=1 B=0 C=0",
+  ])
+}
+
+test "two that differ are diagnosed without the third" {
+  expect_report([flip(:b, 3, :fuel)], [cut_off(:c, 0)], :stalled, [
+    "Checkpoint at command 3: STALLED, two replicas differ, so neither is blamed",
+    "  no vote arrived from C",
+    "  first difference since the start: command 3 (load 32), field fuel",
+    "    A=32 B=33",
+    "    C's history never arrived, and might differ earlier",
+  ])
+}
+
+test "a replica that's cut off isn't blamed" {
+  expect_report([flip(:c, 3, :fuel)], [cut_off(:c, 0)], :all_released, [
+    "Checkpoint at command 3: released, A and B match",
+    plan_line,
+    "  no vote arrived from C",
+  ])
+}
+
+test "a replica that hears nobody releases nothing" {
+  expect_report([], [cut_off(:a, 0), cut_off(:b, 0)], :stalled, [
+    "Checkpoint at command 3: STALLED, no replica had two votes to compare",
+  ])
+}
+
+test "a replica that's cut off just after the vote leaves no diagnosis" {
+  expect_report([flip(:b, 3, :fuel)], [cut_off(:b, 5)], :all_released, [
+    "Checkpoint at command 3: released, A and C match",
+    plan_line,
+    "  no diagnosis: the histories that differ never arrived",
+    "  B was outvoted, and restored",
+  ])
+}
+
+test "a replica that never hears that it lost isn't reported as restored" {
+  var replicas = simulation.run(Scenario {
+    log: copy log[..],
+    interval: 3,
+    flips: [flip(:b, 3, :fuel)],
+  }).replicas
+
+  replicas[1] = Replica.new(:b, Frozen.of(copy log[..]), 3)
+  text = checkpoint_lines(findings.collect(replicas)[0], log)
+  expect text.ends_with("  B was outvoted, but cut off before it was restored\n")
+}

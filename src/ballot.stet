@@ -7,6 +7,8 @@ pub table ReplicaId | label: Str {
   c                 | "C"
 }
 
+pub fn ReplicaId.from_label(text: Str) -> ReplicaId? { ReplicaId.from_name(text.lower_ascii()) }
+
 pub table ReplicaId.peers(self) -> (ReplicaId, ReplicaId) {
   :a => (:b, :c)
   :b => (:a, :c)

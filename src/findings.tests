@@ -106,7 +106,7 @@ fn random_scenario(edit rng: random.Rng) -> Scenario {
     loss: rng.below(60),
     duplication: rng.below(60),
     damage: rng.below(30),
-    max_delay: u32(rng.between(1, 8)),
+    max_delay: u16(rng.between(1, 8)),
     outages,
   }
 

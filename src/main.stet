@@ -1,18 +1,53 @@
 import cli
 import io
+import random
 import system
 import ./command_log
+import ./memory { Flip }
+import ./network { Conditions, Delay, Outage, Percent }
+import ./planner { Command }
 import ./replica { Interval }
 import ./report { Outcome }
 import ./simulation { Scenario }
 
 // Runs a log of planning commands on three simulated replicas, and reports which one drifted.
 data Options {
-  log: cli.File?,          // the command log, or else standard input
+  log: cli.File?,  // the command log, or else standard input
   interval: Interval = 4,  // hold a checkpoint after every N commands
+  flips: List<Flip>,  // flip a bit of clock, dry_mass, fuel, exhaust_speed, delta_v or last_burn
+  random_flips: u16 = 0,  // flip N more bits, chosen at random
+  loss: Percent = 0,  // the chance that a frame is lost
+  duplication: Percent = 0,  // the chance that a frame arrives twice
+  damage: Percent = 0,  // the chance that a bit of a frame flips
+  delay: Delay = 1,  // a frame takes from 1 to this many ticks
+  outages: List<Outage>,  // cut a replica off between two ticks, or for good
+  seed: Int = 1,  // decides every random fault
 }
 
-Options is cli.Cli { log as "LOG" }
+Options is cli.Cli {
+  log as "LOG",
+  flips as "--flip REPLICA:COMMAND:FIELD:BIT",
+  loss as "--loss PERCENT",
+  duplication as "--duplication PERCENT",
+  damage as "--damage PERCENT",
+  delay as "--delay TICKS",
+  outages as "--outage REPLICA:START[-END]"
+}
+
+fn Options.scenario(self, take log: List<Command>) -> Scenario {
+  // This is its own stream, so that the flips aren't tied to the network's faults.
+  var rng = random.stream(@seed, 1), flips = @flips
+  for _ in 0..@random_flips { flips.push(Flip.random(edit rng, log.size)) }
+  conditions = Conditions {
+    loss: @loss,
+    duplication: @duplication,
+    damage: @damage,
+    max_delay: @delay,
+    outages: @outages,
+  }
+
+  Scenario { log, interval: @interval, flips, conditions, seed: @seed }
+}
 
 fn read_text(file: cli.File?) -> Text { io.reader_or_stdin(file?.path()).read_all().utf8_lossy() }
 
@@ -28,8 +63,12 @@ fn main() -> u8 {
   options = cli.read<Options>("drift") catch e { return cli.report(e) }
   text = read_text(options.log) catch e { return reject("{e}") }
   commands = command_log.parse(text) catch e { return reject(e.message()) }
-  run = simulation.run(Scenario { log: commands, interval: options.interval })
-  summary = report.of(run, commands)
+  if options.flips.first_where(flip => not (1 <= flip.position <= commands.size)) is some(flip) {
+    return reject("--flip {flip}: the log's commands are numbered 1 to {commands.size}")
+  }
+
+  scenario = options.scenario(commands)
+  summary = report.of(simulation.run(scenario), scenario.log)
   io.write_stdout(summary.text) catch e { return reject("the report is incomplete: {e}") }
   exit_code(summary.outcome)
 }

@@ -24,3 +24,79 @@ test "a log that's missing or wrong is rejected" with scenarios {
     }
   })
 }
+
+const repaired = """
+  Injected: bit 12 of B's fuel after command 6 (570588 became 566492)
+
+  Checkpoint at command 4: released, A, B and C match
+    plan: clock=18900 dry_mass=1200000 fuel=950000 exhaust_speed=3100000 delta_v=0 last_burn=0
+  Checkpoint at command 8: released, A and C match
+    plan: clock=129900 dry_mass=1200000 fuel=282047 exhaust_speed=3100000 delta_v=1150000 last_burn=288541
+    first difference since command 4: command 6 (coast 47000), field fuel
+      A=570588 B=566492 C=570588
+    B was outvoted, and restored
+  Checkpoint at command 12: released, A, B and C match
+    plan: clock=172900 dry_mass=1200000 fuel=125005 exhaust_speed=2200000 delta_v=1492000 last_burn=7248
+
+  Network: 31 frames in 42 ticks; 3 lost, 0 duplicated, 0 damaged, 0 cut off
+  Result: 3 of 3 plans released
+  """
+
+test "a flipped bit is traced and repaired" with scenarios {
+  with_tool(() => {
+    expect run_command("log --flip B:6:fuel:12 --loss 20 --delay 5")
+      == CommandResult { stdout: "{repaired}\n" }
+  })
+}
+
+fn expect_ending(options: Str, exit_code: u8, ending: Str) {
+  result = run_command("log {options}")
+  expect result.exit_code == exit_code and result.stdout.ends_with("{ending}\n")
+}
+
+test "the exit code says how the run ended" with scenarios {
+  with_tool(() => {
+    expect_ending("--interval 100 --outage C:0", 0, "1 of 1 plan released")
+    expect_ending("--flip A:5:fuel:3 --flip C:7:clock:0", 1, "1 of 3 plans released")
+    expect_ending("--flip A:9:fuel:3 --outage C:0", 1, "2 of 3 plans released")
+    expect_ending("--damage 100", 1, "0 of 3 plans released")
+    expect_ending("--flip A:6:fuel:1 --flip C:6:fuel:1", 3, "which no vote can catch.")
+  })
+}
+
+test "a replica whose damage makes it refuse a burn is outvoted" with scenarios {
+  with_tool(() => {
+    stdout = run_command("log --flip C:6:fuel:63").stdout
+    expect stdout.contains("command 6 (coast 47000), field fuel\n")
+    expect stdout.contains("C was outvoted, and restored\n")
+    expect stdout.ends_with("3 of 3 plans released\n")
+  })
+}
+
+test "the seed decides the random faults" with scenarios {
+  with_tool(() => {
+    faults = "log --random-flips 2 --interval 12 --loss 30 --duplication 30 --damage 30 --delay 9"
+    first = run_command("{faults} --seed 7")
+    expect first.stdout.count("Injected") == 2
+    expect run_command("{faults} --seed 7") == first
+    expect run_command("{faults} --seed 8") != first
+  })
+}
+
+test "a fault that makes no sense is rejected" with scenarios {
+  options = each(
+    "--flip B:0:fuel:1",
+    "--flip B:13:fuel:1",
+    "--flip B:6:oil:1",
+    "--outage C:4-2",
+    "--loss 101",
+    "--delay 0",
+    "--interval 0",
+  )
+
+  with_tool(() => {
+    result = run_command("log {options}")
+    expect result.exit_code == 2 and result.stdout == ""
+    expect result.stderr.starts_with("drift: {options.cut(' ').0} ")
+  })
+}

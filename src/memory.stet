@@ -1,4 +1,5 @@
 // Simulated memory errors.
+import random
 import ./ballot { ReplicaId }
 import ./planner { Field, State }
 
@@ -7,6 +8,35 @@ pub type Bit = Int where 0 <= it < 64
 // A bit that flips in a replica's working state, just after the command at `position` has run and
 // before its result is saved.
 pub data Flip { replica: ReplicaId, position: Size, field: Field, bit: Bit }
+
+pub Flip is Shown {
+  fn text(self) -> Text { "{@replica.label}:{@position}:{@field.name}:{@bit}" }
+}
+
+pub Flip is FromText {
+  misfit = "must be REPLICA:COMMAND:FIELD:BIT, as in B:6:fuel:12, with a bit from 0 to 63"
+
+  fn read(text: Str) -> Flip? {
+    [replica, position, field, bit] = text.split(':').list() else return none
+    Flip {
+      replica: try ReplicaId.from_label(replica),
+      position: try Size.of(try position.parse_digits(10)),
+      field: try Field.from_name(field),
+      bit: try Bit.of(try bit.parse_digits(10)),
+    }
+  }
+}
+
+pub fn Flip.random(edit rng: random.Rng, log_size: Size) -> Flip {
+  require log_size >= 1
+
+  Flip {
+    replica: ReplicaId.all[rng.below(ReplicaId.all.size)],
+    position: rng.between(1, log_size),
+    field: Field.all[rng.below(Field.all.size)],
+    bit: rng.below(64),
+  }
+}
 
 // A flip that has happened, with the field's value on each side of it.
 pub data Strike { flip: Flip, before: Int, after: Int }
@@ -49,4 +79,12 @@ test "a flip changes one bit, on one replica at one position" {
   expect memory.hold(:b, 3, state) == State { fuel: 5, clock: Int.min_value() }
   expect memory.strikes.map(strike => (strike.before, strike.after))
     == [(7, 5), (0, Int.min_value())]
+}
+
+test "a flip reads back as it's printed" (flip: Flip) { expect Flip.read("{flip}") == flip }
+
+test "text that isn't a flip is refused" {
+  text =
+    each("", "B:6:fuel", "D:6:fuel:1", "B:-6:fuel:1", "B:6:oil:1", "B:6:fuel:64", "B:6:fuel:1:")
+  expect Flip.read(text) is none
 }

@@ -4,10 +4,30 @@ import random
 import ./ballot { ReplicaId }
 
 pub type Percent = Int where 0 <= it <= 100
-pub type Delay = u32 where it >= 1
+pub type Delay = u16 where it >= 1
 
 // Nothing reaches or leaves the replica from tick `start` until just before `end`, or for good.
 pub data Outage { replica: ReplicaId, start: u32, end: u32? }
+
+pub Outage is Shown {
+  fn text(self) -> Text {
+    "{@replica.label}:{@start}" + if @end is some(end) { "-{end}" } else { "" }
+  }
+}
+
+pub Outage is FromText {
+  misfit = "must be REPLICA:START or REPLICA:START-END, in rising ticks, as in C:5-40"
+
+  fn read(text: Str) -> Outage? {
+    (label, some(span)) = text.cut(':') else return none
+    (first, last) = span.cut('-')
+    replica = try ReplicaId.from_label(label)
+    start = try u32.of(try first.parse_digits(10))
+    digits = last else return Outage { replica, start, end: none }
+    end = try u32.of(try digits.parse_digits(10))
+    if start < end { Outage { replica, start, end } } else { none }
+  }
+}
 
 pub data Conditions {
   loss: Percent = 0,

@@ -46,3 +46,12 @@ test "the next chance comes after every outage in the way" {
   expect network.next_chance(10, :a, :b) == 30
   expect network.next_chance(10, :a, :c) is none
 }
+
+test "an outage reads back as it's printed" {
+  text = each("A:0", "C:5-40")
+  expect Outage.read(text).map(outage => "{outage}") == text
+}
+
+test "text that isn't an outage is refused" {
+  expect Outage.read(each("A", "D:1", "A:", "A:1-", "A:5-5", "A:-5", "A:4294967296")) is none
+}

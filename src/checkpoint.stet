@@ -18,8 +18,8 @@ pub data Diagnosis {
   blame: Blame?,
 }
 
-// The outvoted replica, and where the other two first matched against it. That can be later than
-// the earliest difference, if another replica had an error that was overwritten.
+// The outvoted replica, and where it was first the odd one out. That can be later than the earliest
+// difference, if another replica had an error that was overwritten.
 pub data Blame { replica: ReplicaId, drifted: Difference }
 
 // Returns none if the votes match, or until the histories at hand show a difference.

@@ -19,9 +19,9 @@ data Expected {
   first_outvoted: Int? = none,
 }
 
-fn odd_one_out(states: [[Int; 2]]) -> Int? {
+fn odd_one_out<T: Equal>(items: [T]) -> Int? {
   [0, 1, 2].first_where(who => {
-    states[(who + 1) % 3] == states[(who + 2) % 3] and states[who] != states[(who + 1) % 3]
+    items[(who + 1) % 3] == items[(who + 2) % 3] and items[who] != items[(who + 1) % 3]
   })
 }
 
@@ -41,13 +41,13 @@ fn model(scenario: Scenario) -> List<Expected> {
     for column, field in fields {
       values = states.map(state => state[column])
       if earliest is none and values.min() != values.max() { earliest = (position, field, values) }
+      who = odd_one_out(values) else continue
+      if first_outvoted[who] is none { first_outvoted[who] = position }
     }
 
-    odd = odd_one_out(states)
-    if odd is some(who) and first_outvoted[who] is none { first_outvoted[who] = position }
     if position % scenario.interval != 0 and position != scenario.log.size { continue }
 
-    if odd is some(who) {
+    if odd_one_out(states) is some(who) {
       plan = states[(who + 1) % 3]
       expected.push(Expected {
         position,

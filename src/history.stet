@@ -22,8 +22,6 @@ pub fn Histories.has(self, owner: ReplicaId) -> Bool { @saved[Int(owner)] is not
 
 pub fn Histories.get(self, owner: ReplicaId) -> List<State>? { @saved[Int(owner)] }
 
-pub fn Histories.count(self) -> Int { ReplicaId.all.count(owner => @has(owner)) }
-
 // A history is ignored if its owner has sent one already, or if it doesn't span the interval.
 pub fn Histories.add(edit self, owner: ReplicaId, take states: List<State>) {
   if not @has(owner) and states.size == @end - @start { @saved[Int(owner)] = states }
@@ -51,28 +49,29 @@ pub fn Histories.first_difference(self) -> Difference? {
   none
 }
 
-// The first place where the other two match and the suspect doesn't.
+// The first command and field for which the other two have one value and the suspect has another.
+// It goes by field, so that another replica's passing error elsewhere doesn't hide the place.
 pub fn Histories.first_outvoted(self, suspect: ReplicaId) -> Difference? {
-  claim (result is none)
-    == every position in @start + 1..=@end { not @is_outvoted_at(suspect, position) }
+  claim (result is none) == @is_never_outvoted_before(suspect, @end + 1)
   claim if result is some(found) {
-    @is_outvoted_at(suspect, found.position)
-      and @is_described_by(found)
-      and every earlier in @start + 1..found.position { not @is_outvoted_at(suspect, earlier) }
+    @is_outvoted_at(suspect, found.position, found.field)
+      and @is_never_outvoted_before(suspect, found.position)
   }
 
   for previous in @start..@end {
-    if @is_outvoted_at(suspect, previous + 1) { return @difference_at(previous + 1) }
+    position = previous + 1
+    field = Field.all.first_where(field => @is_outvoted_at(suspect, position, field)) else continue
+    return Difference { position, field, values: @values(position, field) }
   }
 
   none
 }
 
-fn Histories.is_outvoted_at(self, suspect: ReplicaId, position: Int) -> Bool {
+fn Histories.is_outvoted_at(self, suspect: ReplicaId, position: Int, field: Field) -> Bool {
   (one, other) = suspect.peers()
-  own = @state(suspect, position) else return false
-  shared_state = @state(one, position) else return false
-  own != shared_state and @state(other, position) == shared_state
+  majority = @value(one, position, field)
+  conflict(@value(suspect, position, field), majority)
+    and @value(other, position, field) == majority
 }
 
 fn Histories.difference_at(self, position: Size) -> Difference? {
@@ -80,15 +79,17 @@ fn Histories.difference_at(self, position: Size) -> Difference? {
   claim if result is some(found) { found.position == position and @is_described_by(found) }
 
   for field in Field.all {
-    a = @value(:a, position, field)
-    b = @value(:b, position, field)
-    c = @value(:c, position, field)
+    [a, b, c] = @values(position, field)
     if conflict(a, b) or conflict(a, c) or conflict(b, c) {
       return Difference { position, field, values: [a, b, c] }
     }
   }
 
   none
+}
+
+fn Histories.values(self, position: Int, field: Field) -> [Int?; 3] {
+  [@value(:a, position, field), @value(:b, position, field), @value(:c, position, field)]
 }
 
 fn Histories.value(self, owner: ReplicaId, position: Int, field: Field) -> Int? {
@@ -119,4 +120,10 @@ pub spec fn Histories.is_described_by(self, found: Difference) -> Bool {
     and every owner: ReplicaId {
       found.values[Int(owner)] == @state(owner, found.position)?.get(found.field)
     }
+}
+
+spec fn Histories.is_never_outvoted_before(self, suspect: ReplicaId, limit: Int) -> Bool {
+  every position in @start + 1..limit {
+    every field: Field { not @is_outvoted_at(suspect, position, field) }
+  }
 }

@@ -34,6 +34,14 @@ test "the earliest difference needn't be the outvoted replica's" {
   expect histories.first_outvoted(:c) is none
 }
 
+test "another replica's error in another field doesn't hide where the suspect drifted" {
+  var histories = Histories.new(0, 2)
+  histories.add(:a, [State { clock: 1 }, State {}])
+  histories.add(:b, fuel_levels([1, 1]))
+  histories.add(:c, fuel_levels([0, 0]))
+  expect histories.first_outvoted(:b) == Difference { position: 1, field: :fuel, values: [0, 1, 0] }
+}
+
 test "of several fields that differ, the first is named" {
   var histories = Histories.new(0, 1)
   histories.add(:a, [State { last_burn: 1, delta_v: 2 }])
@@ -45,5 +53,5 @@ test "of several fields that differ, the first is named" {
 test "a history of the wrong length, or a second one, is ignored" {
   var histories = histories_of(healthy, healthy, [9])
   histories.add(:b, fuel_levels([9, 9, 9, 9]))
-  expect histories.count() == 2 and histories.first_difference() is none
+  expect not histories.has(:c) and histories.first_difference() is none
 }

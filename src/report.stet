@@ -86,7 +86,7 @@ fn diagnosis_lines(diagnosis: Diagnosis, log: [Command]) -> Text {
     text.add("    {names(missing)}'s history never arrived, and might differ earlier\n")
   }
 
-  if diagnosis.blame is some(blame) and blame.drifted.position != earliest.position {
+  if diagnosis.blame is some(blame) and blame.drifted != earliest {
     text.add("  {blame.replica.label} was first the odd one out at ")
     text.add(difference_lines(blame.drifted, log))
   }

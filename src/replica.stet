@@ -40,11 +40,18 @@ pub type Replica {
     if checkpoint.ballot.verdict() == :split { @released.size <= number }
   }
 
+  // It never votes on a checkpoint before it has passed the one before.
+  claim every number, checkpoint in @checkpoints {
+    if number > @released.size { checkpoint.ballot.vote(@id) is none }
+  }
+
   // A released plan is never changed or taken back.
   claim every method { @released.starts_with(old @released) }
 
 // There's a checkpoint after every `interval` commands, and one at the end of the log.
 pub fn Replica.new(id: ReplicaId, log: Frozen<List<Command>>, interval: Interval) -> Replica {
+  claim not result.is_holding_a_plan()
+
   var checkpoints = List<Checkpoint>()
   for start in 0..log.size by interval {
     end = start + min(interval, log.size - start)
@@ -64,17 +71,30 @@ pub fn Replica.status(self) -> Status {
 // result, and returns what the machine's memory then holds.
 pub fn Replica.step(edit self, memory: fn(Size, State) -> State) -> List<Message> {
   claim @starts_from_any_new_plan(old self)
+  claim if not (old self).is_holding_a_plan() { not @is_holding_a_plan() }
+
+  // It casts only its own vote, and only for the checkpoint at the position that it has reached.
+  claim @checkpoints.size == (old @checkpoints).size
+  claim every number, checkpoint in old @checkpoints {
+    every voter: ReplicaId {
+      if @checkpoints[number].ballot.vote(voter) != checkpoint.ballot.vote(voter) {
+        voter == @id
+          and checkpoint.ballot.vote(voter) is none
+          and (old self).next_position() == checkpoint.position()
+      }
+    }
+  }
 
   if @status() != :running { return [] }
   number = @released.size
-  position = @checkpoints[number].histories.start + @trail.size + 1
+  position = @next_position()
 
   // Only a damaged state makes the planner refuse a command of a checked log. The state then stays
   // as it was, for the vote to judge.
   @state.apply(@log[position - 1]) catch _ {}
   @state = memory(position, @state)
   @trail.push(@state)
-  if position < @checkpoints[number].position() { return [] }
+  if position != @checkpoints[number].position() { return [] }
 
   vote = @state
   @checkpoints[number].histories.add(@id, replace(edit @trail, []))
@@ -85,9 +105,28 @@ pub fn Replica.step(edit self, memory: fn(Size, State) -> State) -> List<Message
   messages
 }
 
+fn Replica.next_position(self) -> Size {
+  @checkpoints[@released.size].histories.start + @trail.size + 1
+}
+
 // Messages may come in any order, and any number of times.
 pub fn Replica.receive(edit self, sender: ReplicaId, take message: Message) -> List<Message> {
   claim @starts_from_any_new_plan(old self)
+  claim if not (old self).is_holding_a_plan() { not @is_holding_a_plan() }
+
+  // A vote counts only for its sender, and only at the checkpoint that it names.
+  claim @checkpoints.size == (old @checkpoints).size
+  claim every number, checkpoint in old @checkpoints {
+    every voter: ReplicaId {
+      if @checkpoints[number].ballot.vote(voter) != checkpoint.ballot.vote(voter) {
+        voter == sender
+          and checkpoint.ballot.vote(voter) is none
+          and (old message).checkpoint == number
+          and (old message).content is :vote(state)
+          and @checkpoints[number].ballot.vote(voter) == state
+      }
+    }
+  }
 
   number = message.checkpoint
   if sender == @id or number >= @checkpoints.size { return [] }
@@ -126,4 +165,11 @@ pub fn Replica.was_restored_at(self, number: Size) -> Bool {
 // Whether a replica that has just passed a checkpoint holds exactly the agreed state.
 pub spec fn Replica.starts_from_any_new_plan(self, before: Replica) -> Bool {
   @released.size == before.released.size or @released.last() == @state
+}
+
+// Whether it has voted and two votes match, and yet it hasn't released the plan.
+pub spec fn Replica.is_holding_a_plan(self) -> Bool {
+  @checkpoints.get(@released.size) is some(current)
+    and current.ballot.vote(@id) is not none
+    and current.ballot.verdict() is :agreed(_)
 }

@@ -26,7 +26,7 @@ pub fn of(run: Run, log: [Command]) -> Report {
 
   released = found.count(finding => finding.plan is not none)
   total = run.replicas[0].checkpoints.size
-  text.add("Result: {released} of {total.with_noun("plan", "plans")} released\n")
+  text.add("Result: {released.with_commas()} of {total.with_noun("plan", "plans")} released\n")
   if findings.first_wrong_plan(found, log) is some(position) {
     text.add("WARNING: the plan at command {position} is wrong. ")
     text.add("Two replicas had the same error, which no vote can catch.\n")

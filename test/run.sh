@@ -22,6 +22,26 @@ printf 'mass 900000\nload 100000\nengine 3000000\nburn 30000\n' > log
 expect_exit 0 "$PROGRAM" log
 expect_text out 'fuel=90049'
 
+expect_exit 1 "$PROGRAM" log --flip A:2:fuel:0 --flip B:3:fuel:1
+expect_text out 'HALTED'
+
+# A million commands over a bad network, first as one long history and then in many short ones.
+awk 'BEGIN {
+  print "mass 1000000\nload 900000000\nengine 3000000"
+  for (n = 4; n <= 1000000; n++) print (n % 2 ? "burn 1" : "coast 60")
+}' > long
+faults='--flip B:777777:fuel:3 --loss 30 --duplication 10 --damage 10 --delay 20'
+
+expect_exit 0 "$PROGRAM" long $faults --interval 1000000
+expect_text out 'since the start: command 777777 (burn 1), field fuel'
+expect_text out 'B was outvoted, and restored'
+
+# B misses the whole run, and then catches up.
+expect_exit 0 "$PROGRAM" long $faults --interval 10 --outage B:0-4000000000
+expect_text out 'since command 777770: command 777777 (burn 1), field fuel'
+expect_text out 'B was outvoted, and restored'
+expect_text out '100,000 of 100,000 plans released'
+
 expect_exit 2 "$PROGRAM" missing
 expect_text err 'no such file or folder'
 

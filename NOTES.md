@@ -12,3 +12,15 @@
 4. When all three disagree, nothing more is released, and nobody is blamed.
 5. The outvoted machine carries on from exactly the state that the other two agreed on.
 6. A bad network can hold a plan or a diagnosis up, but never changes it. Two matching replicas that can reach each other don't wait for the third.
+
+## Other rules
+- Memory errors strike only a replica's working state, just after a command. The log, saved histories and votes are taken to be safe, and replicas don't lie or crash.
+- The end of the log is always a checkpoint.
+- A checkpoint where two replicas matched counts as a matching one, since the third is restored to it before it goes on.
+- An error that's overwritten before the next checkpoint causes no mismatch, and so no diagnosis.
+- Of several fields that differ at one command, the first in a plan's printed order is named.
+- A replica is restored as soon as it learns that it was outvoted, without waiting for the search.
+- A replica that's cut off is never blamed for its silence. When it's back, it runs the commands that it missed and is checked like the others.
+- Two replicas that differ wait for the third. If it never answers, release stalls, and the diagnosis covers just the two and says so.
+- A log is rejected if it's empty, or if a healthy planner can't carry it out. A replica whose damaged state makes a command impossible keeps its state for that command.
+- A replica runs one command a tick. A run ends when nothing more can happen, so it waits out every outage that has an end.

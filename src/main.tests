@@ -18,6 +18,10 @@ test "a log that's missing or wrong is rejected" with scenarios {
   with_tool(() => {
     expect run_command("x")
       == CommandResult { exit_code: 2, stderr: "drift: \"x\": no such file or folder\n" }
+    expect run_command("", input: "").stderr == "drift: the log has no commands\n"
+    expect run_command("", input: "fly 5").stderr
+      == "drift: line 1: expected a command (mass, engine, load, burn, coast) "
+        + "and a whole number from 0 to 10^15\n"
     expect run_command("", input: "load 5\nburn 1") == CommandResult {
       exit_code: 2,
       stderr: "drift: line 2: a burn needs a mass and an engine first\n",

@@ -43,3 +43,20 @@ test "a burn of up to a tenth of the exhaust speed is at most 0.1% over the rock
   burned = F64(after(probe, :burn, speed_change).last_burn)
   expect exact <= burned <= exact * 1.001 + 1.0
 }
+
+test "a large burn takes at least what the rocket equation needs" {
+  tanker = State { dry_mass: 1_000, fuel: 999_000, exhaust_speed: 1_000 }
+  speed_change = each(100, 500, 501, 1_000, 1_500, 1_996)
+  exact = 1_000_000.0 * (1.0 - (-F64(speed_change) / 1_000.0).exp())
+  expect F64(after(tanker, :burn, speed_change).last_burn) >= exact
+
+  // At the exhaust speed, 2x / (2 + x) is two thirds.
+  expect after(tanker, :burn, 1_000).last_burn == 666_667
+  expect after(tanker, :burn, 1_997) fails :too_little_fuel
+}
+
+test "the largest masses and speeds don't overflow" {
+  most = Int.max_value()
+  giant = State { dry_mass: most, fuel: most, exhaust_speed: 4 * max_amount }
+  expect after(giant, :burn, max_amount).last_burn == 4_099_276_460_824_344_804
+}

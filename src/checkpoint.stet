@@ -36,6 +36,12 @@ pub fn Checkpoint.diagnose(self) -> Diagnosis? {
     @ballot.stands_alone(blame.replica) and @ballot.verdict() is :agreed(_)
   }
 
+  // The outvoted replica is blamed as soon as the histories show where it drifted.
+  claim if result is some(found) {
+    found.blame?.drifted
+      == if @ballot.outvoted() is some(id) { @histories.first_outvoted(id) } else { none }
+  }
+
   if not @ballot.has_mismatch() { return none }
   Diagnosis {
     since: @histories.start,

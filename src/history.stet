@@ -24,10 +24,26 @@ pub fn Histories.get(self, owner: ReplicaId) -> List<State>? { @saved[Int(owner)
 
 // A history is ignored if its owner has sent one already, or if it doesn't span the interval.
 pub fn Histories.add(edit self, owner: ReplicaId, take states: List<State>) {
+  claim @start == old @start and @end == old @end
+  claim every other: ReplicaId {
+    if other == owner and not (old self).has(owner) and (old states).size == @end - @start {
+      @get(other) == old states
+    } else {
+      @get(other) == (old self).get(other)
+    }
+  }
+
   if not @has(owner) and states.size == @end - @start { @saved[Int(owner)] = states }
 }
 
 pub fn Histories.state(self, owner: ReplicaId, position: Int) -> State? {
+  claim (result is not none) == (@has(owner) and @start < position <= @end)
+  claim if @get(owner) is some(states) {
+    every index, saved in states {
+      if position == @start + 1 + index { result == saved }
+    }
+  }
+
   if position <= @start or position > @end { return none }
   if @saved[Int(owner)] is some(states) { states[position - @start - 1] } else { none }
 }
@@ -54,8 +70,12 @@ pub fn Histories.first_difference(self) -> Difference? {
 pub fn Histories.first_outvoted(self, suspect: ReplicaId) -> Difference? {
   claim (result is none) == @is_never_outvoted_before(suspect, @end + 1)
   claim if result is some(found) {
-    @is_outvoted_at(suspect, found.position, found.field)
+    @is_odd_one_out(suspect, found.position, found.field)
       and @is_never_outvoted_before(suspect, found.position)
+      and (every field: Field {
+        if Int(field) < Int(found.field) { not @is_odd_one_out(suspect, found.position, field) }
+      })
+      and @has_values_of(found)
   }
 
   for previous in @start..@end {
@@ -68,6 +88,8 @@ pub fn Histories.first_outvoted(self, suspect: ReplicaId) -> Difference? {
 }
 
 fn Histories.is_outvoted_at(self, suspect: ReplicaId, position: Int, field: Field) -> Bool {
+  claim result == @is_odd_one_out(suspect, position, field)
+
   (one, other) = suspect.peers()
   majority = @value(one, position, field)
   conflict(@value(suspect, position, field), majority)
@@ -117,13 +139,29 @@ pub spec fn Histories.is_described_by(self, found: Difference) -> Bool {
     and (every field: Field {
       if Int(field) < Int(found.field) { @field_matches(found.position, field) }
     })
-    and every owner: ReplicaId {
-      found.values[Int(owner)] == @state(owner, found.position)?.get(found.field)
-    }
+    and @has_values_of(found)
+}
+
+spec fn Histories.has_values_of(self, found: Difference) -> Bool {
+  every owner: ReplicaId {
+    found.values[Int(owner)] == @state(owner, found.position)?.get(found.field)
+  }
+}
+
+// Whether all three saved a value for the field here, and only the suspect's is different.
+spec fn Histories.is_odd_one_out(self, suspect: ReplicaId, position: Int, field: Field) -> Bool {
+  a = @state(:a, position)?.get(field) else return false
+  b = @state(:b, position)?.get(field) else return false
+  c = @state(:c, position)?.get(field) else return false
+  match suspect {
+    :a => b == c and a != b
+    :b => a == c and b != a
+    :c => a == b and c != a
+  }
 }
 
 spec fn Histories.is_never_outvoted_before(self, suspect: ReplicaId, limit: Int) -> Bool {
   every position in @start + 1..limit {
-    every field: Field { not @is_outvoted_at(suspect, position, field) }
+    every field: Field { not @is_odd_one_out(suspect, position, field) }
   }
 }

@@ -50,6 +50,14 @@ test "of several fields that differ, the first is named" {
     == Difference { position: 1, field: :delta_v, values: [2, none, 0] }
 }
 
+test "of several fields in which the suspect is outvoted, the first is named" {
+  var histories = Histories.new(0, 1)
+  histories.add(:a, [State { clock: 1 }])
+  histories.add(:b, [State { fuel: 2, last_burn: 3 }])
+  histories.add(:c, [State {}])
+  expect histories.first_outvoted(:b) == Difference { position: 1, field: :fuel, values: [0, 2, 0] }
+}
+
 test "a history of the wrong length, or a second one, is ignored" {
   var histories = histories_of(healthy, healthy, [9])
   histories.add(:b, fuel_levels([9, 9, 9, 9]))

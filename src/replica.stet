@@ -32,6 +32,13 @@ pub type Replica {
 }
   claim @released.size <= @checkpoints.size
 
+  // The checkpoints cover the log from end to end, with no gap or overlap.
+  claim every number, checkpoint in @checkpoints {
+    checkpoint.histories.start == @start_of(number) < checkpoint.histories.end <= @log.size
+  }
+
+  claim @start_of(@checkpoints.size) == @log.size
+
   // Every released plan has the votes of two replicas at its checkpoint.
   claim every number, plan in @released { @checkpoints[number].ballot.support(plan) >= 2 }
 
@@ -48,9 +55,16 @@ pub type Replica {
   // A released plan is never changed or taken back.
   claim every method { @released.starts_with(old @released) }
 
+  // Its name, its log and the positions of its checkpoints never change.
+  claim every method { @id == old @id and @has_schedule_of(old self) }
+
 // There's a checkpoint after every `interval` commands, and one at the end of the log.
 pub fn Replica.new(id: ReplicaId, log: Frozen<List<Command>>, interval: Interval) -> Replica {
   claim not result.is_holding_a_plan()
+  claim result.id == id and result.log == log
+  claim every number, checkpoint in result.checkpoints {
+    checkpoint.position() == min((number + 1) * interval, log.size)
+  }
 
   var checkpoints = List<Checkpoint>()
   for start in 0..log.size by interval {
@@ -172,4 +186,17 @@ pub spec fn Replica.is_holding_a_plan(self) -> Bool {
   @checkpoints.get(@released.size) is some(current)
     and current.ballot.vote(@id) is not none
     and current.ballot.verdict() is :agreed(_)
+}
+
+// The log position that a checkpoint's interval starts from.
+pub spec fn Replica.start_of(self, number: Int) -> Int {
+  @checkpoints.get(number - 1)?.histories.end else 0
+}
+
+pub spec fn Replica.has_schedule_of(self, other: Replica) -> Bool {
+  @log == other.log
+    and @checkpoints.size == other.checkpoints.size
+    and every number, checkpoint in @checkpoints {
+      checkpoint.histories.end == other.checkpoints[number].histories.end
+    }
 }

@@ -26,6 +26,19 @@ test "the end of the log is always a checkpoint" {
   expect replica_named(:a).checkpoints.map(checkpoint => checkpoint.position()) == [2, 4, 5]
 }
 
+fn checkpoint_positions(log_size: Size, interval: Interval) -> List<Size> {
+  log = Frozen.of(List.filled(log_size, Command { action: :load, amount: 10 }))
+  Replica.new(:a, log, interval).checkpoints.map(checkpoint => checkpoint.position())
+}
+
+test checkpoint_positions {
+  3, 1               => [1, 2, 3]
+  4, 2               => [2, 4]
+  3, 3               => [3]
+  3, Int.max_value() => [3]
+  0, 2               => []
+}
+
 test "a replica votes at a checkpoint, and waits there for a match" {
   var a = replica_named(:a)
   expect run(edit a) == [vote(0, fuel(20))]

@@ -69,9 +69,7 @@ pub fn State.apply(edit self, command: Command) {
 
   // It refuses only what can't be done, and otherwise changes just what README.md's table says.
   claim succeeds == (old self).allows(command)
-  claim if succeeds {
-    every field: Field { @get(field) == (old self).value_after(command, field) }
-  }
+  claim @follows_from(old self, command)
 
   // A burn never takes less fuel than the rocket equation needs.
   claim if succeeds and command.action == :burn {
@@ -113,6 +111,12 @@ fn State.fuel_for_burn(self, speed_change: Amount) -> Int {
   if burned > @fuel { fail Refusal.too_little_fuel }
   proof approximation_errs_high(burned, @dry_mass + @fuel, speed_change, @exhaust_speed)
   Int(burned)
+}
+
+// Whether a healthy machine holds this state after it's given a command, which it may have refused.
+pub spec fn State.follows_from(self, before: State, command: Command) -> Bool {
+  if not before.allows(command) { return self == before }
+  every field: Field { @get(field) == before.value_after(command, field) }
 }
 
 spec fn State.allows(self, command: Command) -> Bool {

@@ -52,6 +52,21 @@ pub type Replica {
     if number > @released.size { checkpoint.ballot.vote(@id) is none }
   }
 
+  // Its vote is the last state of its own history, and it has voted wherever it has released.
+  claim every number, checkpoint in @checkpoints {
+    checkpoint.ballot.vote(@id) == checkpoint.histories.state(@id, checkpoint.histories.end)
+      and if number < @released.size { checkpoint.histories.has(@id) }
+  }
+
+  // The trail is only for an interval that it has yet to finish.
+  claim @trail.is_empty()
+    or (@checkpoints.get(@released.size) is some(current)
+      and not current.histories.has(@id)
+      and current.histories.start + @trail.size < current.histories.end)
+
+  // It works on from the result of its latest command, or else from the plan that it just released.
+  claim @state == @input_to(@released.size, @computed(@released.size).size)
+
   // A released plan is never changed or taken back.
   claim every method { @released.starts_with(old @released) }
 
@@ -62,6 +77,7 @@ pub type Replica {
 pub fn Replica.new(id: ReplicaId, log: Frozen<List<Command>>, interval: Interval) -> Replica {
   claim not result.is_holding_a_plan()
   claim result.id == id and result.log == log
+  claim result.released.is_empty() and result.computed(0).is_empty()
   claim every number, checkpoint in result.checkpoints {
     checkpoint.position() == min((number + 1) * interval, log.size)
   }
@@ -87,6 +103,25 @@ pub fn Replica.step(edit self, memory: fn(Size, State) -> State) -> List<Message
   claim @starts_from_any_new_plan(old self)
   claim if not (old self).is_holding_a_plan() { not @is_holding_a_plan() }
 
+  // It runs the log's next command on its state. A command that's refused changes nothing.
+  spec current = old @released.size
+  claim hold.calls.size == Int((old self).status() == :running)
+  claim before hold(position, outcome, _) {
+    position == (old self).start_of(current) + (old self).computed(current).size + 1
+      and outcome.follows_from(old @state, (old @log)[position - 1])
+  }
+
+  // It saves what its memory then holds as its next state, and rewrites no history.
+  claim every hold(_, _, _) returned held {
+    @computed(current) == (old self).computed(current) + [held]
+  }
+
+  claim every number in 0..@checkpoints.size {
+    if number != current { @computed(number) == (old self).computed(number) }
+  }
+
+  claim if (old self).status() != :running { identical(self, old self) }
+
   // It casts only its own vote, and only for the checkpoint at the position that it has reached.
   claim @checkpoints.size == (old @checkpoints).size
   claim every number, checkpoint in old @checkpoints {
@@ -106,7 +141,7 @@ pub fn Replica.step(edit self, memory: fn(Size, State) -> State) -> List<Message
   // Only a damaged state makes the planner refuse a command of a checked log. The state then stays
   // as it was, for the vote to judge.
   @state.apply(@log[position - 1]) catch _ {}
-  @state = memory(position, @state)
+  @state = hold(position, @state, memory)
   @trail.push(@state)
   if position != @checkpoints[number].position() { return [] }
 
@@ -119,6 +154,11 @@ pub fn Replica.step(edit self, memory: fn(Size, State) -> State) -> List<Message
   messages
 }
 
+// A claim can't name a closure's calls, so `step` calls its memory through this.
+fn hold(position: Size, state: State, memory: fn(Size, State) -> State) -> State {
+  memory(position, state)
+}
+
 fn Replica.next_position(self) -> Size {
   @checkpoints[@released.size].histories.start + @trail.size + 1
 }
@@ -127,6 +167,9 @@ fn Replica.next_position(self) -> Size {
 pub fn Replica.receive(edit self, sender: ReplicaId, take message: Message) -> List<Message> {
   claim @starts_from_any_new_plan(old self)
   claim if not (old self).is_holding_a_plan() { not @is_holding_a_plan() }
+
+  // No message changes what it computed.
+  claim every number in 0..@checkpoints.size { @computed(number) == (old self).computed(number) }
 
   // A vote counts only for its sender, and only at the checkpoint that it names.
   claim @checkpoints.size == (old @checkpoints).size
@@ -199,4 +242,15 @@ pub spec fn Replica.has_schedule_of(self, other: Replica) -> Bool {
     and every number, checkpoint in @checkpoints {
       checkpoint.histories.end == other.checkpoints[number].histories.end
     }
+}
+
+// The state after each command that it has run so far in a checkpoint's interval.
+pub spec fn Replica.computed(self, number: Int) -> [State] {
+  if @checkpoints.get(number)?.histories.get(@id) is some(states) { return states }
+  if number == @released.size { @trail } else { [] }
+}
+
+// The state that an interval's command is given, when `done` of its commands have come before.
+pub spec fn Replica.input_to(self, number: Int, done: Int) -> State {
+  @computed(number).get(done - 1) else @released.get(number - 1) else State {}
 }

@@ -49,6 +49,23 @@ test "a replica votes at a checkpoint, and waits there for a match" {
   expect a.status() == :running and a.released == [fuel(20)]
 }
 
+test "a command that a damaged state makes impossible leaves every field as it was" {
+  damaged = State {
+    clock: Int.max_value(),
+    dry_mass: 2,
+    fuel: -3,
+    exhaust_speed: 4,
+    delta_v: 5,
+    last_burn: 6,
+  }
+
+  log = [Command { action: :load, amount: 1 }, Command { action: each(:burn, :coast), amount: 1 }]
+  var a = Replica.new(:a, Frozen.of(copy log[..]), 2)
+  _ = a.step((_, _) => damaged)
+  expect a.step((_, state) => state) == [vote(0, damaged)]
+  expect a.checkpoints[0].histories.get(:a) == [damaged, damaged]
+}
+
 test "the same state at another log position isn't a match" {
   var a = replica_named(:a)
   _ = run(edit a)

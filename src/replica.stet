@@ -67,6 +67,11 @@ pub type Replica {
   // It works on from the result of its latest command, or else from the plan that it just released.
   claim @state == @input_to(@released.size, @computed(@released.size).size)
 
+  // It shares a history only after a mismatch.
+  claim every number, checkpoint in @checkpoints {
+    if checkpoint.has_shared_history { @owes_history(number) }
+  }
+
   // A released plan is never changed or taken back.
   claim every method { @released.starts_with(old @released) }
 
@@ -78,6 +83,12 @@ pub fn Replica.new(id: ReplicaId, log: Frozen<List<Command>>, interval: Interval
   claim not result.is_holding_a_plan()
   claim result.id == id and result.log == log
   claim result.released.is_empty() and result.computed(0).is_empty()
+  claim every checkpoint in result.checkpoints {
+    every voter: ReplicaId {
+      checkpoint.ballot.vote(voter) is none and not checkpoint.histories.has(voter)
+    }
+  }
+
   claim every number, checkpoint in result.checkpoints {
     checkpoint.position() == min((number + 1) * interval, log.size)
   }
@@ -134,6 +145,19 @@ pub fn Replica.step(edit self, memory: fn(Size, State) -> State) -> List<Message
     }
   }
 
+  // What it sends is its own work, and it keeps nothing back.
+  claim every message in result { @stands_by(message) }
+  claim @has_sent_what_is_due(old self, result)
+
+  // It makes up no history for a peer.
+  claim every number, checkpoint in old @checkpoints {
+    every owner: ReplicaId {
+      if owner != @id {
+        @checkpoints[number].histories.get(owner) == checkpoint.histories.get(owner)
+      }
+    }
+  }
+
   if @status() != :running { return [] }
   number = @released.size
   position = @next_position()
@@ -184,6 +208,31 @@ pub fn Replica.receive(edit self, sender: ReplicaId, take message: Message) -> L
       }
     }
   }
+
+  // The same goes for a history.
+  claim every number, checkpoint in old @checkpoints {
+    every owner: ReplicaId {
+      if @checkpoints[number].histories.get(owner) != checkpoint.histories.get(owner) {
+        owner == sender
+          and not checkpoint.histories.has(owner)
+          and (old message).checkpoint == number
+          and (old message).content is :history(states)
+          and @checkpoints[number].histories.get(owner) == states
+      }
+    }
+  }
+
+  // A peer's vote or full history is never ignored.
+  claim if sender != @id and @checkpoints.get((old message).checkpoint) is some(checkpoint) {
+    match (old message).content {
+      :vote(_) => checkpoint.ballot.vote(sender) is not none
+      :history(states) => checkpoint.histories.has(sender)
+        or states.size != checkpoint.histories.end - checkpoint.histories.start
+    }
+  }
+
+  claim every reply in result { @stands_by(reply) }
+  claim @has_sent_what_is_due(old self, result)
 
   number = message.checkpoint
   if sender == @id or number >= @checkpoints.size { return [] }
@@ -253,4 +302,33 @@ pub spec fn Replica.computed(self, number: Int) -> [State] {
 // The state that an interval's command is given, when `done` of its commands have come before.
 pub spec fn Replica.input_to(self, number: Int, done: Int) -> State {
   @computed(number).get(done - 1) else @released.get(number - 1) else State {}
+}
+
+// Whether the message holds this replica's own vote or history, for the checkpoint that it names.
+pub spec fn Replica.stands_by(self, message: Message) -> Bool {
+  checkpoint = @checkpoints.get(message.checkpoint) else return false
+  match message.content {
+    :vote(state) => checkpoint.ballot.vote(@id) == state
+    :history(states) => checkpoint.histories.get(@id) == states
+  }
+}
+
+// Whether `sent` has each vote and history that has come due since `before`.
+pub spec fn Replica.has_sent_what_is_due(self, before: Replica, sent: [Message]) -> Bool {
+  every number in 0..@checkpoints.size {
+    has_vote = sent.any(message => message.checkpoint == number and message.content is :vote(_))
+    has_history =
+      sent.any(message => message.checkpoint == number and message.content is :history(_))
+    (has_vote or before.has_voted(number) or not @has_voted(number))
+      and (has_history or before.owes_history(number) or not @owes_history(number))
+  }
+}
+
+pub spec fn Replica.has_voted(self, number: Int) -> Bool {
+  @checkpoints.get(number)?.ballot.vote(@id) is not none
+}
+
+// Whether it has voted at a checkpoint, and seen two votes there differ.
+spec fn Replica.owes_history(self, number: Int) -> Bool {
+  @has_voted(number) and @checkpoints[number].ballot.has_mismatch()
 }

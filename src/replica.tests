@@ -131,6 +131,20 @@ test "an outvoted replica shares the history that it had before it was restored"
   expect run(edit b, error: 1) == [vote(0, fuel(22)), history_of(0, [11, 22])]
 }
 
+test "a history counts only for its sender, at the checkpoint that it names" {
+  var a = replica_named(:a)
+  _ = a.receive(:b, history_of(1, [30, 41]))
+  _ = a.receive(:a, history_of(0, [11, 21]))
+  for number, checkpoint in a.checkpoints {
+    for owner in ReplicaId.all {
+      expect checkpoint.histories.has(owner) == (number == 1 and owner == :b)
+    }
+  }
+
+  expect a.checkpoints[1].histories.state(:b, 4) == fuel(41)
+  expect a.checkpoints[1].histories.state(:b, each(2, 5)) is none
+}
+
 test "a diagnosis improves as histories arrive" {
   var a = replica_named(:a)
   _ = run(edit a)

@@ -9,6 +9,8 @@ import ./checkpoint { Checkpoint }
 import ./history { Histories }
 import ./planner { Command, State }
 
+part proofs/agreement
+
 // The number of commands between checkpoints.
 pub type Interval = Int where it >= 1
 

@@ -83,6 +83,171 @@ pub proof fn a_split_stops_every_replica(trio: Trio, id: ReplicaId, number: Size
   votes_are_results(trio, id, number)
 }
 
+// Rule 3: a replica that has seen a mismatch, and holds all three histories, names the first
+// command of the interval after which the three replicas' states weren't all the same.
+pub proof fn a_full_diagnosis_is_the_earliest(trio: Trio, id: ReplicaId, number: Size) {
+  require trio.is_consistent(), number < trio.at(id).checkpoints.size
+  require trio.at(id).checkpoints[number].ballot.has_mismatch()
+  require every owner: ReplicaId { trio.at(id).checkpoints[number].histories.has(owner) }
+
+  spec start = trio.at(id).start_of(number)
+  claim trio.at(id).checkpoints[number].diagnose() is some(found)
+    and found.since == start
+    and not trio.computed_the_same(number, found.earliest.position - start)
+    and every count in 1..found.earliest.position - start { trio.computed_the_same(number, count) }
+
+  histories = trio.at(id).checkpoints[number].histories
+  heard_is_computed(trio, id, :a, number)
+  heard_is_computed(trio, id, :b, number)
+  heard_is_computed(trio, id, :c, number)
+  prove histories.start == start
+  prove every position in start + 1..=histories.end {
+    histories.match_at(position) == trio.computed_the_same(number, position - start)
+  } by {
+    match_is_computed(trio, histories, number, position)
+  }
+
+  prove not histories.match_at(histories.end)
+}
+
+// Whether the three had the same state after this many of an interval's commands.
+spec fn Trio.computed_the_same(self, number: Int, count: Int) -> Bool {
+  opaque
+  @a.computed(number).get(count - 1) == @b.computed(number).get(count - 1)
+    and @b.computed(number).get(count - 1) == @c.computed(number).get(count - 1)
+}
+
+// Rule 2: if at most one machine has errors in each interval, every released plan is the one that
+// a fault-free run gives, only the machine with errors is outvoted, and release never halts.
+pub proof fn one_bad_machine_is_harmless(trio: Trio, right: [State], id: ReplicaId, number: Size) {
+  require trio.is_consistent(),
+    trio.has_one_bad_machine_at_a_time(),
+    is_fault_free_run(right, trio.a.log)
+  require number < trio.at(id).checkpoints.size
+
+  spec checkpoint = trio.at(id).checkpoints[number]
+  claim if trio.at(id).released.get(number) is some(plan) {
+    right.get(checkpoint.position()) == plan
+  }
+
+  claim if checkpoint.ballot.outvoted() is some(blamed) {
+    not trio.at(blamed).is_healthy_in(number)
+  }
+
+  claim checkpoint.ballot.verdict() != :split
+
+  healthy_results_are_right(trio, right, number)
+  votes_are_results(trio, id, number)
+  same_schedule(trio, id, number)
+  prove trio.healthy_count(number) >= 2
+}
+
+// Whether `states` has a fault-free planner's state at each position of the log, from 0.
+spec fn is_fault_free_run(states: [State], log: [Command]) -> Bool {
+  opaque
+  states.size == log.size + 1
+    and states[0] == State {}
+    and every index, command in log { states[index + 1].follows_from(states[index], command) }
+}
+
+// Whether no memory error has struck it in an interval.
+spec fn Replica.is_healthy_in(self, number: Int) -> Bool {
+  opaque
+  every done, state in @computed(number) {
+    @log.get(@start_of(number) + done) is some(command)
+      and state.follows_from(@input_to(number, done), command)
+  }
+}
+
+spec fn Trio.healthy_count(self, number: Int) -> Int {
+  Int(@a.is_healthy_in(number)) + Int(@b.is_healthy_in(number)) + Int(@c.is_healthy_in(number))
+}
+
+spec fn Trio.has_one_bad_machine_at_a_time(self) -> Bool {
+  every number in 0..@a.checkpoints.size { @healthy_count(number) >= 2 }
+}
+
+// By induction, the plan before was right, so each healthy replica began from the right state.
+proof fn healthy_results_are_right(trio: Trio, right: [State], number: Size) {
+  require trio.is_consistent(),
+    trio.has_one_bad_machine_at_a_time(),
+    is_fault_free_run(right, trio.a.log)
+  require number < trio.a.checkpoints.size
+  decreases number
+
+  claim every id: ReplicaId {
+    if trio.at(id).is_healthy_in(number) and trio.at(id).result_of(number) is some(state) {
+      right.get(trio.a.start_of(number + 1)) == state
+    }
+  }
+
+  if number > 0 { healthy_results_are_right(trio, right, number - 1) }
+  prove every id: ReplicaId {
+    if trio.at(id).is_healthy_in(number) and trio.at(id).result_of(number) is some(state) {
+      right.get(trio.a.start_of(number + 1)) == state
+    }
+  } by {
+    same_schedule(trio, id, number)
+    own_vote_is_result(trio.at(id), number)
+    prove number <= trio.at(id).released.size
+    if number > 0 {
+      two_replicas_computed_each_plan(trio, id, number - 1)
+      prove trio.healthy_count(number - 1) >= 2
+      prove trio.at(:a) == trio.a and trio.at(:b) == trio.b and trio.at(:c) == trio.c
+      prove right.get(trio.a.start_of(number)) == trio.at(id).released[number - 1]
+    }
+
+    healthy_states_are_right(trio.at(id), right, number, trio.at(id).computed(number).size)
+  }
+}
+
+proof fn healthy_states_are_right(replica: Replica, right: [State], number: Size, done: Int) {
+  require is_fault_free_run(right, replica.log), replica.is_healthy_in(number)
+  require 0 <= done <= replica.computed(number).size
+  require right.get(replica.start_of(number)) == replica.input_to(number, 0)
+  decreases done
+
+  claim right.get(replica.start_of(number) + done) == replica.input_to(number, done)
+
+  if done > 0 {
+    healthy_states_are_right(replica, right, number, done - 1)
+    index = replica.start_of(number) + done - 1
+    prove index < replica.log.size
+      and replica.computed(number)[done - 1].follows_from(right[index], replica.log[index])
+    prove right[index + 1].follows_from(right[index], replica.log[index])
+    planner.one_state_follows(
+      right[index + 1],
+      replica.computed(number)[done - 1],
+      right[index],
+      replica.log[index],
+    )
+  }
+}
+
+proof fn same_schedule(trio: Trio, id: ReplicaId, number: Size) {
+  require trio.is_consistent()
+
+  claim trio.at(id).log == trio.a.log and trio.at(id).checkpoints.size == trio.a.checkpoints.size
+  claim trio.at(id).start_of(number) == trio.a.start_of(number)
+    and trio.at(id).start_of(number + 1) == trio.a.start_of(number + 1)
+
+  prove trio.at(id).has_schedule_of(trio.at(:a))
+}
+
+proof fn match_is_computed(trio: Trio, histories: Histories, number: Size, position: Int) {
+  require histories.start < position <= histories.end
+  require histories.get(:a) == trio.a.computed(number),
+    histories.get(:b) == trio.b.computed(number),
+    histories.get(:c) == trio.c.computed(number)
+
+  claim histories.match_at(position) == trio.computed_the_same(number, position - histories.start)
+
+  index = position - histories.start - 1
+  prove histories.state(:a, position) == trio.a.computed(number)[index]
+  prove histories.state(:b, position) == trio.b.computed(number)[index]
+  prove histories.state(:c, position) == trio.c.computed(number)[index]
+}
+
 proof fn votes_are_results(trio: Trio, hearer: ReplicaId, number: Size) {
   require trio.is_consistent(), number < trio.at(hearer).checkpoints.size
 

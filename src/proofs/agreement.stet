@@ -285,3 +285,49 @@ proof fn own_vote_is_result(replica: Replica, number: Size) {
     replica.computed(number) == states and replica.result_of(number) == states.last()
   }
 }
+
+// The rest shows that a run starts out consistent, and stays so. Nothing calls these functions.
+pub fn starting_is_consistent(log: Frozen<List<Command>>, interval: Interval) -> ProofOnly<Bool> {
+  claim result
+
+  a = Replica.new(:a, log, interval)
+  b = Replica.new(:b, log, interval)
+  c = Replica.new(:c, log, interval)
+  proof_only(Trio { a, b, c }.is_consistent())
+}
+
+// `held` is whatever a faulty memory leaves, and `sent` is any message that's still on its way.
+pub fn stepping_is_consistent(
+  before: Replica,
+  peer: Replica,
+  held: State,
+  sent: Message,
+) -> ProofOnly<Bool> {
+  claim result
+
+  var after = copy before
+  _ = after.step((_, _) => held)
+  proof_only(after.keeps_consistent(before, peer, sent))
+}
+
+pub fn receiving_is_consistent(
+  before: Replica,
+  peer: Replica,
+  sender: ReplicaId,
+  message: Message,
+  sent: Message,
+) -> ProofOnly<Bool> {
+  proved require sender != peer.id or peer.stands_by(message)
+  claim result
+
+  var after = copy before
+  _ = after.receive(sender, message)
+  proof_only(after.keeps_consistent(before, peer, sent))
+}
+
+spec fn Replica.keeps_consistent(self, before: Replica, peer: Replica, sent: Message) -> Bool {
+  if peer.id == @id or not before.has_schedule_of(peer) { return true }
+  (@has_heard_truly(peer) or not before.has_heard_truly(peer))
+    and (peer.has_heard_truly(self) or not peer.has_heard_truly(before))
+    and (@stands_by(sent) or not before.stands_by(sent))
+}

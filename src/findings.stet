@@ -2,6 +2,7 @@
 // holds nothing that no replica knew.
 import ./ballot { Ballot }
 import ./checkpoint { Diagnosis }
+import ./history { Difference }
 import ./planner { Command, State }
 import ./replica { Replica }
 
@@ -11,13 +12,18 @@ pub data Finding {
   plan: State?,
   // The fullest ballot, from a replica that released the plan if there is one.
   ballot: Ballot,
-  // The diagnosis that rests on the most histories.
+  // The diagnosis that rests on the most histories, and of those the earliest by command and field.
   diagnosis: Diagnosis?,
   is_restored: Bool,
 }
 
 // Returns a finding for each checkpoint, up to and including the first whose plan wasn't released.
 pub fn collect(replicas: [Replica]) -> List<Finding> {
+  claim every number, finding in result { finding.sums_up(replicas, number) }
+  claim every number in 0..result.size - 1 { result[number].plan is not none }
+  claim result.size == replicas[0].checkpoints.size
+    or (result.last() is some(last) and last.plan is none)
+
   var findings = List<Finding>()
   for number in 0..replicas[0].checkpoints.size {
     finding = finding_at(replicas, number)
@@ -30,6 +36,7 @@ pub fn collect(replicas: [Replica]) -> List<Finding> {
 
 fn finding_at(replicas: [Replica], number: Size) -> Finding {
   claim if result.plan is some(plan) { result.ballot.support(plan) >= 2 }
+  claim result.sums_up(replicas, number)
 
   witness = replicas.max_by(each_replica => {
     (number < each_replica.released.size, each_replica.checkpoints[number].ballot.vote_count())
@@ -40,11 +47,23 @@ fn finding_at(replicas: [Replica], number: Size) -> Finding {
     position: witness.checkpoints[number].position(),
     plan: witness.released.get(number),
     ballot: witness.checkpoints[number].ballot,
-    diagnosis: diagnoses.min_by(found => {
-      (found.earliest.values.count(value => value is none), found.earliest.position)
-    }),
+    diagnosis: best_of(diagnoses),
     is_restored: replicas.any(each_replica => each_replica.was_restored_at(number)),
   }
+}
+
+fn best_of(diagnoses: [Diagnosis]) -> Diagnosis? {
+  claim if result is some(best) {
+    diagnoses.has(best)
+      and every rival in diagnoses { not is_better(rival.earliest, best.earliest) }
+  } else {
+    diagnoses.is_empty()
+  }
+
+  diagnoses.min_by(found => {
+    earliest = found.earliest
+    (earliest.values.count(value => value is none), earliest.position, Int(earliest.field))
+  })
 }
 
 // The position of the first released plan that a fault-free run wouldn't give. That takes the same
@@ -62,4 +81,62 @@ pub fn first_wrong_plan(findings: [Finding], log: [Command]) -> Size? {
   }
 
   none
+}
+
+spec fn Finding.sums_up(self, replicas: [Replica], number: Int) -> Bool {
+  opaque
+  (every each_replica in replicas { 0 <= number < each_replica.checkpoints.size })
+    and @has_best_witness(replicas, number)
+    and @has_best_diagnosis(replicas, number)
+    and @is_restored == any each_replica in replicas {
+      number < each_replica.released.size
+        and each_replica.checkpoints[number].ballot.outvoted() == each_replica.id
+    }
+}
+
+// The plan and the ballot are one replica's. No release goes unreported, and no replica that got as
+// far heard more votes.
+spec fn Finding.has_best_witness(self, replicas: [Replica], number: Int) -> Bool {
+  (any witness in replicas {
+    witness.checkpoints.get(number) is some(checkpoint)
+      and @position == checkpoint.position()
+      and @ballot == checkpoint.ballot
+      and @plan == witness.released.get(number)
+  })
+    and every other in replicas {
+      has_released = number < other.released.size
+      votes = other.checkpoints.get(number)?.ballot.vote_count() else 0
+      if @plan is none {
+        not has_released and votes <= @ballot.vote_count()
+      } else {
+        not has_released or votes <= @ballot.vote_count()
+      }
+    }
+}
+
+// The diagnosis is one replica's, and no replica has a better one.
+spec fn Finding.has_best_diagnosis(self, replicas: [Replica], number: Int) -> Bool {
+  (@diagnosis is none
+      or any searcher in replicas { searcher.checkpoints.get(number)?.diagnose() == @diagnosis })
+    and every other in replicas {
+      if other.checkpoints.get(number)?.diagnose() is some(rival) {
+        @diagnosis is some(chosen) and not is_better(rival.earliest, chosen.earliest)
+      }
+    }
+}
+
+// More histories are better. With as many, an earlier command is, and then an earlier field.
+spec fn is_better(one: Difference, other: Difference) -> Bool {
+  opaque
+  if histories_behind(one) != histories_behind(other) {
+    return histories_behind(one) > histories_behind(other)
+  }
+
+  if one.position != other.position { return one.position < other.position }
+  Int(one.field) < Int(other.field)
+}
+
+spec fn histories_behind(found: Difference) -> Int {
+  [a, b, c] = found.values
+  Int(a is not none) + Int(b is not none) + Int(c is not none)
 }

@@ -4,6 +4,7 @@ import ./ballot { ReplicaId }
 import ./memory { Flip }
 import ./network { Conditions, Outage }
 import ./planner { Field }
+import ./replica { Message }
 import ./simulation { Scenario }
 
 // A state is the sum of the fuel loaded and the latest mass, so an error in the fuel lasts and one
@@ -151,4 +152,62 @@ test "the same error in two replicas wins the vote, and only the simulator knows
 
   repaired = collect(simulation.run(Scenario { log, interval: 2, flips: [flips[0]] }).replicas)
   expect first_wrong_plan(repaired, log) is none
+}
+
+// A replica that has run a log of two commands, and held these states after them.
+fn replica_that_held(id: ReplicaId, states: [State; 2]) -> Replica {
+  var made = Replica.new(id, Frozen.of(List.filled(2, Command { action: :load, amount: 0 })), 2)
+  for state in states { _ = made.step((_, _) => state) }
+  made
+}
+
+// Hands the hearer each peer's vote and history.
+fn having_heard(take hearer: Replica, peers: [Replica]) -> Replica {
+  for peer in peers {
+    states = peer.checkpoints[0].histories.get(peer.id) else panic("it ran to the checkpoint")
+    _ = hearer.receive(peer.id, Message { checkpoint: 0, content: :vote(states[1]) })
+    _ = hearer.receive(peer.id, Message { checkpoint: 0, content: :history(states) })
+  }
+
+  hearer
+}
+
+// The only finding, which mustn't depend on the order of the two replicas.
+fn finding_of(one: Replica, other: Replica) -> Finding {
+  findings = collect([one, other])
+  expect findings.size == 1 and collect([other, one]) == findings
+  findings[0]
+}
+
+const healthy = State {}
+
+test "a release is reported, though a replica that stalled heard as many votes" {
+  a = replica_that_held(:a, [healthy, State { fuel: 1 }])
+  b = replica_that_held(:b, [healthy, healthy])
+  c = replica_that_held(:c, [healthy, healthy])
+  finding = finding_of(having_heard(a, [b]), having_heard(b, [c]))
+  expect finding.plan == healthy and finding.ballot.verdict() == :agreed(healthy)
+}
+
+test "a diagnosis from three histories is chosen over one from two" {
+  a = replica_that_held(:a, [healthy, healthy])
+  b = replica_that_held(:b, [healthy, State { fuel: 1 }])
+  c = replica_that_held(:c, [State { clock: 1 }, healthy])
+  finding = finding_of(having_heard(a, [b]), having_heard(b, [a, c]))
+  expect finding.diagnosis?.earliest == Difference { position: 1, field: :clock, values: [0, 0, 1] }
+  expect finding.diagnosis?.blame?.replica == :b and finding.is_restored
+}
+
+test "of two partial diagnoses, the earlier command is chosen, and then the earlier field" {
+  a = replica_that_held(:a, [healthy, State { fuel: 1 }])
+  b = replica_that_held(:b, [healthy, healthy])
+  (first, position, field) =
+    each((State { last_burn: 1 }, 1, Field.last_burn), (healthy, 2, Field.clock))
+  c = replica_that_held(:c, [first, State { clock: 1 }])
+  for findings in [
+    collect([having_heard(a, [b]), having_heard(c, [b])]),
+    collect([having_heard(c, [b]), having_heard(a, [b])]),
+  ] {
+    expect findings[0].diagnosis?.earliest == Difference { position, field, values: [none, 0, 1] }
+  }
 }

@@ -77,6 +77,15 @@ test "a replica whose damage makes it refuse a burn is outvoted" with scenarios 
   })
 }
 
+test "of two partial diagnoses of one command, the one with the first field is printed"
+    with scenarios {
+  with_tool(() => {
+    faults = "--flip A:1:fuel:0 --flip C:1:clock:0 --loss 30 --outage A:5 --outage C:5 --seed 3"
+    stdout = run_command(faults, input: "load 8").stdout
+    expect stdout.contains("command 1 (load 8), field clock\n    A=0 C=1\n")
+  })
+}
+
 test "the seed decides the random faults" with scenarios {
   with_tool(() => {
     faults = "log --random-flips 2 --interval 12 --loss 30 --duplication 30 --damage 30 --delay 9"

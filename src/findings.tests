@@ -1,131 +1,77 @@
-// Compares whole runs with a model that's written from the spec, and has no replicas or messages.
+// Compares whole runs with the model in model.tests.
 import random
 import ./ballot { ReplicaId }
 import ./memory { Flip }
-import ./network { Conditions, Outage }
+import ./model { Place, Round, Row, random_scenario, row_of }
+import ./network { Outage }
 import ./planner { Field }
 import ./replica { Message }
+import ./report { Outcome }
 import ./simulation { Scenario }
 
-// A state is the sum of the fuel loaded and the latest mass, so an error in the fuel lasts and one
-// in the mass can be overwritten. The fields are in the order that a diagnosis tries them.
-const fields = [Field.dry_mass, :fuel]
-
-data Expected {
+data Conclusion {
   position: Int,
-  plan: [Int; 2]?,
-  outvoted: Int? = none,
-  // The command, the field and each replica's value.
-  earliest: (Int, Field, List<Int>)? = none,
-  first_outvoted: Int? = none,
+  plan: Row?,
+  outvoted: Int?,
+  since: Int?,
+  earliest: Place?,
+  // The blamed replica, and where it was first the odd one out.
+  blame: (Int, Place)?,
 }
 
-fn odd_one_out<T: Equal>(items: [T]) -> Int? {
-  [0, 1, 2].first_where(who => {
-    items[(who + 1) % 3] == items[(who + 2) % 3] and items[who] != items[(who + 1) % 3]
-  })
-}
-
-fn model(scenario: Scenario) -> List<Expected> {
-  var expected = List<Expected>(), states = [[0, 0], [0, 0], [0, 0]]
-  var earliest: (Int, Field, List<Int>)? = none, first_outvoted: [Int?; 3] = [none, none, none]
-  for index, command in scenario.log {
-    position = index + 1
-    for edit state in states {
-      if command.action == :mass { state[0] = command.amount } else { state[1] += command.amount }
-    }
-
-    for flip in scenario.flips.filter(flip => flip.position == position) {
-      states[Int(flip.replica)][if flip.field == :fuel { 1 } else { 0 }] ^= 1 << flip.bit
-    }
-
-    for column, field in fields {
-      values = states.map(state => state[column])
-      if earliest is none and values.min() != values.max() { earliest = (position, field, values) }
-      who = odd_one_out(values) else continue
-      if first_outvoted[who] is none { first_outvoted[who] = position }
-    }
-
-    if position % scenario.interval != 0 and position != scenario.log.size { continue }
-
-    if odd_one_out(states) is some(who) {
-      plan = states[(who + 1) % 3]
-      expected.push(Expected {
-        position,
-        plan,
-        outvoted: who,
-        earliest,
-        first_outvoted: first_outvoted[who],
-      })
-
-      states[who] = plan
-    } else if states[0] == states[1] {
-      expected.push(Expected { position, plan: states[0] })
-    } else {
-      expected.push(Expected { position, plan: none, earliest })
-      break
-    }
-
-    earliest = none
-    first_outvoted = [none, none, none]
+// What a replica that has heard everything should conclude.
+fn full_conclusion(round: Round) -> Conclusion {
+  is_mismatch = round.plan() is none or round.outvoted() is not none
+  Conclusion {
+    position: round.position,
+    plan: round.plan(),
+    outvoted: round.outvoted(),
+    since: if is_mismatch { round.start } else { none },
+    earliest: if is_mismatch { round.earliest([0, 1, 2]) } else { none },
+    blame: round.outvoted()
+      .map(who => (who, round.first_outvoted(who) else panic("its vote differs"))),
   }
-
-  expected
 }
 
-fn in_model_terms(finding: Finding) -> Expected {
-  Expected {
+fn place_of(found: Difference) -> Place {
+  Place { position: found.position, field: found.field, values: copy found.values[..] }
+}
+
+fn in_model_terms(finding: Finding) -> Conclusion {
+  Conclusion {
     position: finding.position,
-    plan: finding.plan.map(plan => [plan.dry_mass, plan.fuel]),
+    plan: finding.plan.map(plan => row_of(plan)),
     outvoted: finding.ballot.outvoted().map(id => Int(id)),
-    earliest: finding.diagnosis.map(found => {
-      (Int(found.earliest.position), found.earliest.field, found.earliest.values.filter_map(v => v))
-    }),
-    first_outvoted: finding.diagnosis?.blame.map(blame => Int(blame.drifted.position)),
+    since: finding.diagnosis.map(found => Int(found.since)),
+    earliest: finding.diagnosis.map(found => place_of(found.earliest)),
+    blame: finding.diagnosis?.blame.map(blame => (Int(blame.replica), place_of(blame.drifted))),
   }
 }
 
-// Few bits and positions, so that errors often coincide or cancel. Each outage ends.
-fn random_scenario(edit rng: random.Rng) -> Scenario {
-  log = List.filled_by(rng.between(1, 12), _ => {
-    Command { action: if rng.chance(0.4) { :mass } else { :load }, amount: rng.below(4) }
-  })
-
-  flips = List.filled_by(rng.below(7), _ => Flip {
-    replica: ReplicaId.all[rng.below(3)],
-    position: rng.between(1, log.size),
-    field: fields[rng.below(2)],
-    bit: rng.below(2),
-  })
-
-  outages = List.filled_by(rng.below(3), _ => {
-    start = u32(rng.below(60))
-    Outage { replica: ReplicaId.all[rng.below(3)], start, end: start + u32(rng.between(1, 200)) }
-  })
-
-  conditions = Conditions {
-    loss: rng.below(60),
-    duplication: rng.below(60),
-    damage: rng.below(30),
-    max_delay: u16(rng.between(1, 8)),
-    outages,
-  }
-
-  Scenario { log, interval: rng.between(1, 6), flips, conditions, seed: rng.below(1_000_000) }
+// How a run should end, if it released the plans of the rounds in `passed`.
+fn outcome_after(passed: [Round], scenario: Scenario, has_seen_split: Bool) -> Outcome {
+  if passed.any(round => round.plan() != round.fault_free) { return :wrong_plan }
+  if passed.last()?.position == scenario.log.size { return :all_released }
+  if has_seen_split { :halted } else { :stalled }
 }
 
 test "once the network recovers, every replica has reached the model's conclusions" (seed: Int) {
   var rng = random.new(seed)
   for _ in 0..10 {
     scenario = random_scenario(edit rng)
-    replicas = simulation.run(scenario).replicas
-    expected = model(scenario)
-    findings = collect(replicas)
+    run = simulation.run(scenario)
+    rounds = model.rounds(scenario)
+    expected = rounds.map(full_conclusion)
+    findings = collect(run.replicas)
     expect findings.map(in_model_terms) == expected
     expect findings.all(finding => finding.is_restored == (finding.ballot.outvoted() is not none))
-    for each_replica in replicas {
+    for each_replica in run.replicas {
       expect collect([each_replica]).map(in_model_terms) == expected
     }
+
+    passed = rounds.filter(round => round.plan() is not none)
+    expect report.of(run, scenario.log).outcome
+      == outcome_after(passed, scenario, has_seen_split: true)
   }
 }
 
@@ -135,11 +81,11 @@ test "a replica that's cut off for good causes no other plan, and no other blame
     var scenario = random_scenario(edit rng)
     outage = Outage { replica: ReplicaId.all[rng.below(3)], start: u32(rng.below(60)), end: none }
     scenario.conditions.outages.push(outage)
-    expected = model(scenario)
+    expected = model.rounds(scenario).map(full_conclusion)
     for number, found in collect(simulation.run(scenario).replicas).map(in_model_terms) {
       expect found.plan is none or found.plan == expected[number].plan
       expect found.outvoted is none or found.outvoted == expected[number].outvoted
-      expect found.first_outvoted is none or found.first_outvoted == expected[number].first_outvoted
+      expect found.blame is none or found.blame == expected[number].blame
     }
   }
 }

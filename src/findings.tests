@@ -75,18 +75,122 @@ test "once the network recovers, every replica has reached the model's conclusio
   }
 }
 
-test "a replica that's cut off for good causes no other plan, and no other blame" (seed: Int) {
+// Cuts a replica off for good. Most runs are short, so half of the cuts come early.
+fn cut_off_for_good(edit scenario: Scenario, edit rng: random.Rng) -> ReplicaId {
+  lost = ReplicaId.all[rng.below(3)]
+  start = u32(rng.below(if rng.chance(0.5) { 15 } else { 60 }))
+  scenario.conditions.outages.push(Outage { replica: lost, start, end: none })
+  lost
+}
+
+// Checks that all that a replica holds is true, and that it concluded just what that shows.
+fn expect_true_to_model(hearer: Replica, rounds: [Round]) {
+  expect hearer.released.size <= rounds.size
+  for number, round in rounds {
+    checkpoint = hearer.checkpoints[number]
+    var votes = List<Row>(), searched = List<Int>()
+    for who, id in ReplicaId.all {
+      if checkpoint.ballot.vote(id) is some(vote) {
+        expect row_of(vote) == round.votes()[who]
+        votes.push(row_of(vote))
+      }
+
+      if checkpoint.histories.get(id) is some(states) {
+        expect states.map(state => row_of(state)) == round.histories[who]
+        searched.push(who)
+      }
+    }
+
+    has_match = votes.count(vote => vote == round.plan()) >= 2
+    expect hearer.released.get(number).map(plan => row_of(plan))
+      == if has_match { round.plan() } else { none }
+    expect checkpoint.diagnose().map(found => place_of(found.earliest))
+      == if votes.any(vote => vote != votes[0]) { round.earliest(searched) } else { none }
+    if not has_match {
+      expect hearer.status() == if votes.size == 3 { :halted } else { :waiting }
+      return
+    }
+  }
+
+  expect hearer.status() == :finished
+}
+
+// Checks that two replicas that can reach each other got as far as they could without the third.
+fn expect_no_waiting(one: Replica, other: Replica, rounds: [Round]) {
+  for number, round in rounds {
+    is_match = round.votes()[Int(one.id)] == round.votes()[Int(other.id)]
+    for (hearer, peer) in [(one, other.id), (other, one.id)] {
+      if is_match {
+        expect number < hearer.released.size
+      } else {
+        expect hearer.checkpoints[number].diagnose()?.earliest.values[Int(peer)] is not none
+      }
+    }
+
+    if number >= min(one.released.size, other.released.size) { return }
+  }
+}
+
+// Checks a run in which messages were lost for good, and returns how it ended.
+fn expect_sound_run(scenario: Scenario, run: simulation.Run) -> Outcome {
+  rounds = model.rounds(scenario)
+  for each_replica in run.replicas { expect_true_to_model(each_replica, rounds) }
+
+  released = run.replicas.map(each_replica => each_replica.released.size).max() else 0
+  findings = collect(run.replicas)
+  expect findings.size == min(released + 1, rounds.size)
+  for number, found in findings.map(in_model_terms) {
+    round = rounds[number]
+    expected = full_conclusion(round)
+    expect found.plan == if number < released { expected.plan } else { none }
+    expect found.outvoted is none or found.outvoted == expected.outvoted
+
+    // No replica's diagnosis rests on more histories, or on as many and is earlier.
+    places = run.replicas
+      .filter_map(each_replica => each_replica.checkpoints[number].diagnose())
+      .map(known => place_of(known.earliest))
+    expect found.earliest.map(rank) == places.map(rank).min()
+    earliest = found.earliest else continue
+    searched = [0, 1, 2].filter(who => earliest.values[who] is not none)
+    expect earliest == round.earliest(searched) and found.since == round.start
+    expect found.blame == if searched.size == 3 { expected.blame } else { none }
+  }
+
+  has_seen_split = run.replicas.any(each_replica => each_replica.status() == :halted)
+  outcome = report.of(run, scenario.log).outcome
+  expect outcome == outcome_after(rounds[..released], scenario, has_seen_split)
+  outcome
+}
+
+fn rank(place: Place) -> (Int, Int, Int) {
+  (place.values.count(value => value is none), place.position, Int(place.field))
+}
+
+fn run_without_one(edit rng: random.Rng) -> Outcome {
+  var scenario = random_scenario(edit rng)
+  (one, other) = cut_off_for_good(edit scenario, edit rng).peers()
+  run = simulation.run(scenario)
+  expect_no_waiting(run.replicas[Int(one)], run.replicas[Int(other)], model.rounds(scenario))
+  expect_sound_run(scenario, run)
+}
+
+test "a replica that's cut off for good changes nothing, and isn't waited for" (seed: Int) {
+  var rng = random.new(seed)
+  for _ in 0..10 { _ = run_without_one(edit rng) }
+}
+
+test "those runs end in every way" {
+  var rng = random.new(1)
+  outcomes = List.filled_by(300, _ => run_without_one(edit rng))
+  for outcome in Outcome.all { expect outcomes.has(outcome) }
+}
+
+test "with two replicas cut off for good, each concludes just what it heard" (seed: Int) {
   var rng = random.new(seed)
   for _ in 0..10 {
     var scenario = random_scenario(edit rng)
-    outage = Outage { replica: ReplicaId.all[rng.below(3)], start: u32(rng.below(60)), end: none }
-    scenario.conditions.outages.push(outage)
-    expected = model.rounds(scenario).map(full_conclusion)
-    for number, found in collect(simulation.run(scenario).replicas).map(in_model_terms) {
-      expect found.plan is none or found.plan == expected[number].plan
-      expect found.outvoted is none or found.outvoted == expected[number].outvoted
-      expect found.blame is none or found.blame == expected[number].blame
-    }
+    for _ in 0..2 { _ = cut_off_for_good(edit scenario, edit rng) }
+    _ = expect_sound_run(scenario, simulation.run(scenario))
   }
 }
 

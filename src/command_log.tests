@@ -16,5 +16,6 @@ test "a line that isn't a command is reported by its number" {
 test "a log that can't be flown is rejected" {
   expect parse("burn 1") fails :impossible(1, :no_spacecraft)
   expect parse("mass 10\nengine 10\n\nburn 1") fails :impossible(4, :too_little_fuel)
+  expect parse("load 1000000000000000\n".repeat(9_224)) fails :impossible(9_224, :too_large)
   expect parse("# Nothing yet\n") fails :empty
 }

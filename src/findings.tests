@@ -70,6 +70,8 @@ test "once the network recovers, every replica has reached the model's conclusio
     }
 
     passed = rounds.filter(round => round.plan() is not none)
+    expect first_wrong_plan(findings, scenario.log).map(position => Int(position))
+      == passed.first_where(round => round.plan() != round.fault_free)?.position
     expect report.of(run, scenario.log).outcome
       == outcome_after(passed, scenario, has_seen_split: true)
   }

@@ -35,6 +35,21 @@ test "a frame with any one bit flipped, or cut short, is ignored" {
   expect receiver.accept(frame) == [vote(0)]
 }
 
+test "a long history with a bit flipped is ignored too" (choice: u32) {
+  var sender = Link.new(10), receiver = Link.new(10)
+  history = Message {
+    checkpoint: 0,
+    content: :history(List.filled_by(500, fuel => State { fuel })),
+  }
+
+  sender.queue(history)
+  frame = frame_from(edit sender, 0)
+  var damaged = copy frame
+  damaged[Int(choice) / 8 % frame.size] ^= u8(1) << (choice % 8)
+  expect receiver.accept(damaged).is_empty()
+  expect receiver.accept(frame) == [history]
+}
+
 type End = left | right
 
 // Any frame that was ever sent can be delivered at any time, or never.

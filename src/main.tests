@@ -96,6 +96,21 @@ test "the seed decides the random faults" with scenarios {
   })
 }
 
+test "each network option causes its own kind of fault, and no other" with scenarios {
+  (option, kind) = each(
+    ("--loss 50", "lost"),
+    ("--duplication 50", "duplicated"),
+    ("--damage 50", "damaged"),
+    ("--outage C:0-9", "cut off"),
+  )
+  with_tool(() => {
+    stdout = run_command("log {option}").stdout
+    for counted in ["lost", "duplicated", "damaged", "cut off"] {
+      expect stdout.contains(" 0 {counted}") == (counted != kind)
+    }
+  })
+}
+
 test "a fault that makes no sense is rejected" with scenarios {
   options = each(
     "--flip B:0:fuel:1",

@@ -46,6 +46,26 @@ test "the earliest difference and the outvoted replica's own are both named" {
   ])
 }
 
+test "the outvoted replica's own field is named, even at the earliest command" {
+  expect_report([flip(:a, 1, :dry_mass), flip(:c, 1, :fuel)], [], :all_released, [
+    "Checkpoint at command 3: released, A and B match",
+    plan_line,
+    "  first difference since the start: command 1 (mass 8), field dry_mass",
+    "    A=9 B=8 C=8",
+    "  C was first the odd one out at command 1 (mass 8), field fuel",
+    "    A=0 B=0 C=1",
+    "  C was outvoted, and restored",
+  ])
+}
+
+test "a halt is reported even if no history arrives" {
+  flips = [flip(:a, 2, :clock), flip(:b, 3, :fuel)]
+  expect_report(flips, [cut_off(:a, 5), cut_off(:b, 5)], :halted, [
+    "Checkpoint at command 3: HALTED, all three replicas differ, so none is blamed",
+    "  no diagnosis: the histories that differ never arrived",
+  ])
+}
+
 test "a three-way disagreement halts" {
   expect_report([flip(:a, 2, :clock), flip(:b, 3, :fuel)], [], :halted, [
     "Checkpoint at command 3: HALTED, all three replicas differ, so none is blamed",

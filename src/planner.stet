@@ -119,13 +119,6 @@ pub spec fn State.follows_from(self, before: State, command: Command) -> Bool {
   every field: Field { @get(field) == before.value_after(command, field) }
 }
 
-// The planner is deterministic, so healthy machines that start alike stay alike.
-pub proof fn one_state_follows(one: State, other: State, before: State, command: Command) {
-  require one.follows_from(before, command), other.follows_from(before, command)
-
-  claim one == other
-}
-
 spec fn State.allows(self, command: Command) -> Bool {
   match command.action {
     :mass | :engine => true

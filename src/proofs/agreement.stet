@@ -1,5 +1,6 @@
-// What holds of the three replicas together, at any moment of a run. All of it supposes that the
-// network changes no message, which is only tested. Messages may still be lost, late or repeated.
+// What holds of the three replicas together, at any moment of a run. All of it supposes that each
+// message that's delivered is one that its sender sent, which is only tested. Messages may still be
+// lost, late or repeated. The rules are numbered as in NOTES.md.
 part of replica
 
 spec data Trio { a: Replica, b: Replica, c: Replica }
@@ -188,13 +189,10 @@ proof fn healthy_results_are_right(trio: Trio, right: [State], number: Size) {
     }
   } by {
     same_schedule(trio, id, number)
-    own_vote_is_result(trio.at(id), number)
-    prove number <= trio.at(id).released.size
     if number > 0 {
       two_replicas_computed_each_plan(trio, id, number - 1)
       prove trio.healthy_count(number - 1) >= 2
       prove trio.at(:a) == trio.a and trio.at(:b) == trio.b and trio.at(:c) == trio.c
-      prove right.get(trio.a.start_of(number)) == trio.at(id).released[number - 1]
     }
 
     healthy_states_are_right(trio.at(id), right, number, trio.at(id).computed(number).size)
@@ -214,13 +212,6 @@ proof fn healthy_states_are_right(replica: Replica, right: [State], number: Size
     index = replica.start_of(number) + done - 1
     prove index < replica.log.size
       and replica.computed(number)[done - 1].follows_from(right[index], replica.log[index])
-    prove right[index + 1].follows_from(right[index], replica.log[index])
-    planner.one_state_follows(
-      right[index + 1],
-      replica.computed(number)[done - 1],
-      right[index],
-      replica.log[index],
-    )
   }
 }
 
@@ -241,11 +232,6 @@ proof fn match_is_computed(trio: Trio, histories: Histories, number: Size, posit
     histories.get(:c) == trio.c.computed(number)
 
   claim histories.match_at(position) == trio.computed_the_same(number, position - histories.start)
-
-  index = position - histories.start - 1
-  prove histories.state(:a, position) == trio.a.computed(number)[index]
-  prove histories.state(:b, position) == trio.b.computed(number)[index]
-  prove histories.state(:c, position) == trio.c.computed(number)[index]
 }
 
 proof fn votes_are_results(trio: Trio, hearer: ReplicaId, number: Size) {

@@ -45,17 +45,39 @@ Each line has one command, with a whole number from 0 to 10^15. `#` starts a com
 A burn's fuel comes from a whole-number approximation of the rocket equation that errs on the high side, by at most 0.1% and a gram for a burn of up to a tenth of the exhaust speed, and by more for larger ones.
 
 ## The code
-The rules that a replica follows are in src/replica.stet, which has no clock or network, with the vote in ballot.stet and the search in history.stet. link.stet checksums and repeats messages. simulation.stet runs three replicas over network.stet and memory.stet, which inject the faults.
+The rules that a replica follows are in src/replica.stet, which has no clock or network, with the vote in ballot.stet and the search in history.stet. link.stet checksums and repeats messages. simulation.stet runs three replicas over network.stet and memory.stet, which inject the faults. The proofs about all three replicas together are in src/proofs/agreement.stet, and the tests' model of a whole run is src/model.tests.
 
 ## What's proved
-- A replica releases a plan only if it holds two replicas' votes for exactly that state at that checkpoint, and it never takes a plan back. A vote counts once, for its sender, at the checkpoint that it names.
-- Once a replica has voted and holds two matching votes, it releases the plan, and its own state is then exactly that plan. That's how the outvoted one is restored.
-- If two replicas voted for the right answer, then whichever votes get through, no other plan wins, neither of the two is blamed, and there's no halt. Missing votes can delay a verdict, but not change it.
-- A replica that holds three different votes blames nobody, and releases nothing at or after that checkpoint.
-- Among the histories that a replica has received for an interval, its diagnosis names the earliest command that differs, the first field that differs there, and the saved values.
-- No damaged state crashes the planner, and a burn never makes fuel or overdraws the tank.
+**The planner**
+- Each command changes just the fields in the table above, and is refused only if it lacks a mass, an engine or fuel, or a total would overflow. A refused command changes nothing, and no damaged state crashes the planner.
+- A burn takes exactly 2x / (2 + x) of the whole mass, rounded up, where x is the change in speed over the exhaust speed. It never makes fuel or overdraws the tank.
+- A burn of any size takes at least what the rocket equation needs. The proof compares it with five terms of the equation's series, and takes it from Taylor's theorem that those are an upper bound.
+
+**Each replica,** whatever its memory does and whatever messages it gets
+- Its checkpoints cover the log from end to end, one after each interval and one at the end.
+- It runs the log's commands in order, each on the state before it. Its history holds the state after each command at that command's position, and is never rewritten. Its vote is the last state of that history.
+- It sends each vote as it casts it, and its history once it has voted and seen a mismatch. It sends nothing but its own votes and histories. A peer's vote or history counts once, for its sender, at the checkpoint that it names.
+- It releases a plan only if it holds two replicas' votes for exactly that state at that checkpoint, and it never takes a plan back.
+- Once it has voted and holds two matching votes, it releases the plan, and runs the next command on exactly that plan. That's how the outvoted one is restored.
+- Among the histories that it has for an interval, its diagnosis names the earliest command that differs, the first field that differs there, and the saved values. With all three, it also names the first command and field in which the outvoted replica was the odd one out.
+
+**The three together,** if each message that's delivered is one that its sender sent. Messages may be lost, late, repeated or out of order.
+- Two different replicas computed each released plan at its log position, and no two replicas release different plans there. Missing votes can delay a verdict, but not change it.
+- If at most one machine has errors in each interval, every released plan is the fault-free one, no healthy machine is blamed, and there's no halt.
+- If all three results differ, no replica releases that plan or a later one, or blames anyone there.
+- A replica that has seen a mismatch and has all three histories names the first command after which the three really differed. With only two, the missing one might differ earlier, and the report says so.
+
+**The findings that go to the report**
+- They cover each checkpoint in order, up to the first with no plan. A plan that any replica released is included, and the votes and the diagnosis are the fullest that a replica had, chosen as NOTES.md says.
+
+The proofs stop at a replica's `step` and `receive`, and at those findings. They're about calls that return, and don't show that a run gets anywhere.
 
 ## What's only tested
-- That votes and histories are recorded at the right log positions and cross the network unchanged, and that every replica reaches the full diagnosis once the network recovers. Whole runs with random faults are compared with an independent model.
-- The planner's arithmetic, reading the log and the options, and the report.
+- That the links and the simulator deliver each message unchanged and under its sender's name, which the proofs about the three suppose. Damage is caught by a CRC-32, and the simulated network flips only one bit of a frame.
+- That runs make progress: every replica reaches the full diagnosis once the network recovers, and two that match release every plan though the third is cut off for good.
+- For both of those, whole runs with random faults are compared with an independent model of every command and field, with no replica, one or two cut off for good.
+- That a small burn is at most 0.1% and a gram too high.
+- Injecting faults, reading the log and the options, the report's words, the exit code, and the warning about a wrong plan.
 - A log of a million commands. It takes a few seconds, and from 0.3 to 1.6 GB, since every history is kept.
+
+Outside the planner, an index or a sum that the compiler can't prove safe is checked at run time, and would stop the program with exit code 101.

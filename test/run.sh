@@ -42,6 +42,10 @@ expect_text out 'since command 777770: command 777777 (burn 1), field fuel'
 expect_text out 'B was outvoted, and restored'
 expect_text out '100,000 of 100,000 plans released'
 
+# B is cut off just after it votes, so it never acknowledges the long histories of A and C.
+expect_exit 0 timeout 60 "$PROGRAM" long --flip B:7:fuel:3 --interval 500000 --outage B:500002
+expect_text out '2 of 2 plans released'
+
 expect_exit 2 "$PROGRAM" missing
 expect_text err 'no such file or folder'
 

@@ -1,6 +1,11 @@
+import random
 import ./planner { State }
 
 fn vote(checkpoint: Size) -> Message { Message { checkpoint, content: :vote(State { fuel: 7 }) } }
+
+fn history(checkpoint: Size, states: List<State>) -> Message {
+  Message { checkpoint, content: :history(states) }
+}
 
 fn frame_from(edit link: Link, now: Int) -> List<u8> {
   link.next_frame(now) else panic("nothing is due")
@@ -37,17 +42,29 @@ test "a frame with any one bit flipped, or cut short, is ignored" {
 
 test "a long history with a bit flipped is ignored too" (choice: u32) {
   var sender = Link.new(10), receiver = Link.new(10)
-  history = Message {
-    checkpoint: 0,
-    content: :history(List.filled_by(500, fuel => State { fuel })),
-  }
-
-  sender.queue(history)
+  long = history(0, List.filled_by(500, fuel => State { fuel }))
+  sender.queue(long)
   frame = frame_from(edit sender, 0)
   var damaged = copy frame
   damaged[Int(choice) / 8 % frame.size] ^= u8(1) << (choice % 8)
   expect receiver.accept(damaged).is_empty()
-  expect receiver.accept(frame) == [history]
+  expect receiver.accept(frame) == [long]
+}
+
+// The time that a run takes goes with the bytes that it sends, so they mustn't go with the size of
+// the backlog times the length of an outage.
+test "retries to a silent peer cost little for each tick, whatever is queued" (seed: Int) {
+  var rng = random.new(seed), sender = Link.new(rng.between(1, 9))
+  for number in 0..rng.between(1, 40) {
+    states = List.filled_by(rng.below(300), fuel => State { fuel })
+    sender.queue(if rng.chance(0.5) { vote(number) } else { history(number, states) })
+  }
+
+  frame_size = frame_from(edit sender, 0).size
+  ticks = 1_000
+  var repeated = 0
+  for now in 1..=ticks { repeated += sender.next_frame(now)?.size else 0 }
+  expect frame_size <= repeated <= 500 * ticks
 }
 
 type End = left | right

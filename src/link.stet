@@ -4,8 +4,10 @@ import bytes { Bytes }
 import crc
 import ./replica { Message }
 
-// This keeps a retry cheap when a peer has been out of reach for a long time.
+// These keep retries cheap while a peer is out of reach. One message can hold a whole history, so a
+// large frame also waits longer before it's repeated.
 const max_messages_per_packet = 32
+const retry_bytes_per_tick = 256
 
 // `first` is the number of the first of `messages`, and `received` acknowledges that many.
 data Packet { received: Size, first: Size, messages: List<Message> }
@@ -33,15 +35,15 @@ pub fn Link.due_at(self) -> Int? {
 
 pub fn Link.next_frame(edit self, now: Int) -> List<u8>? {
   if now < (try @due_at()) { return none }
-  var packet = Packet { received: @received, first: @acknowledged, messages: [] }
-  if now >= @retry_at and not @unacknowledged.is_empty() {
-    count = min(@unacknowledged.size, max_messages_per_packet)
-    packet.messages = List.filled_by(count, index => @unacknowledged[index])
-    @retry_at = now + @retry_delay
+  count = if now >= @retry_at { min(@unacknowledged.size, max_messages_per_packet) } else { 0 }
+  messages = List.filled_by(count, index => @unacknowledged[index])
+  frame = seal(Packet { received: @received, first: @acknowledged, messages })
+  if count > 0 {
+    @retry_at = now + max(@retry_delay, frame.size / retry_bytes_per_tick)
   }
 
   @owes_acknowledgment = false
-  seal(packet)
+  frame
 }
 
 // Returns the messages in the frame that are new. A damaged frame counts as a lost one.

@@ -86,6 +86,15 @@ test "of two partial diagnoses of one command, the one with the first field is p
   })
 }
 
+test "the history of a replica that missed the mismatch is searched too" with scenarios {
+  with_tool(() => {
+    // B's vote and history reach only C before B is cut off. A and C stay in touch.
+    faults = "--flip A:1:dry_mass:0 --flip B:2:fuel:0 --loss 30 --outage B:7 --seed 12"
+    stdout = run_command(faults, input: "mass 8\nmass 16").stdout
+    expect stdout.contains("command 1 (mass 8), field dry_mass\n    A=9 B=8 C=8\n")
+  })
+}
+
 test "the seed decides the random faults" with scenarios {
   with_tool(() => {
     faults = "log --random-flips 2 --interval 12 --loss 30 --duplication 30 --damage 30 --delay 9"

@@ -133,6 +133,16 @@ fn expect_no_waiting(one: Replica, other: Replica, rounds: [Round]) {
   }
 }
 
+// Checks that a replica that saw a mismatch got the history of a peer that it can reach, wherever
+// both of them voted.
+fn expect_histories_gathered(searcher: Replica, peer: Replica) {
+  for number, checkpoint in searcher.checkpoints {
+    have_voted =
+      checkpoint.histories.has(searcher.id) and checkpoint.ballot.vote(peer.id) is not none
+    if have_voted and checkpoint.ballot.has_mismatch() { expect checkpoint.histories.has(peer.id) }
+  }
+}
+
 // Checks a run in which messages were lost for good, and returns how it ended.
 fn expect_sound_run(scenario: Scenario, run: simulation.Run) -> Outcome {
   rounds = model.rounds(scenario)
@@ -173,6 +183,10 @@ fn run_without_one(edit rng: random.Rng) -> Outcome {
   (one, other) = cut_off_for_good(edit scenario, edit rng).peers()
   run = simulation.run(scenario)
   expect_no_waiting(run.replicas[Int(one)], run.replicas[Int(other)], model.rounds(scenario))
+  for (searcher, peer) in [(one, other), (other, one)] {
+    expect_histories_gathered(run.replicas[Int(searcher)], run.replicas[Int(peer)])
+  }
+
   expect_sound_run(scenario, run)
 }
 

@@ -69,7 +69,7 @@ pub type Replica {
   // It works on from the result of its latest command, or else from the plan that it just released.
   claim @state == @input_to(@released.size, @computed(@released.size).size)
 
-  // It shares a history only after a mismatch.
+  // It shares a history only once it knows of a search.
   claim every number, checkpoint in @checkpoints {
     if checkpoint.has_shared_history { @owes_history(number) }
   }
@@ -330,7 +330,10 @@ pub spec fn Replica.has_voted(self, number: Int) -> Bool {
   @checkpoints.get(number)?.ballot.vote(@id) is not none
 }
 
-// Whether it has voted at a checkpoint, and seen two votes there differ.
+// Whether it has voted at a checkpoint, and knows of a search there: it has seen two votes differ,
+// or a peer has sent it a history.
 spec fn Replica.owes_history(self, number: Int) -> Bool {
-  @has_voted(number) and @checkpoints[number].ballot.has_mismatch()
+  @has_voted(number)
+    and (@checkpoints[number].ballot.has_mismatch()
+      or any peer: ReplicaId { peer != @id and @checkpoints[number].histories.has(peer) })
 }

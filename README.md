@@ -56,7 +56,7 @@ The rules that a replica follows are in src/replica.stet, which has no clock or 
 **Each replica,** whatever its memory does and whatever messages it gets
 - Its checkpoints cover the log from end to end, one after each interval and one at the end.
 - It runs the log's commands in order, each on the state before it. Its history holds the state after each command at that command's position, and is never rewritten. Its vote is the last state of that history.
-- It sends each vote as it casts it, and its history once it has voted and seen a mismatch. It sends nothing but its own votes and histories. A peer's vote or history counts once, for its sender, at the checkpoint that it names.
+- It sends each vote as it casts it, and its history once it has voted and either seen a mismatch or been sent a peer's history. It sends nothing but its own votes and histories. A peer's vote or history counts once, for its sender, at the checkpoint that it names.
 - It releases a plan only if it holds two replicas' votes for exactly that state at that checkpoint, and it never takes a plan back.
 - Once it has voted and holds two matching votes, it releases the plan, and runs the next command on exactly that plan. That's how the outvoted one is restored.
 - Among the histories that it has for an interval, its diagnosis names the earliest command that differs, the first field that differs there, and the saved values. With all three, it also names the first command and field in which the outvoted replica was the odd one out.
@@ -74,7 +74,7 @@ The proofs stop at a replica's `step` and `receive`, and at those findings. They
 
 ## What's only tested
 - That the links and the simulator deliver each message unchanged and under its sender's name, which the proofs about the three suppose. Damage is caught by a CRC-32, and the simulated network flips only one bit of a frame.
-- That runs make progress: every replica reaches the full diagnosis once the network recovers, and two that match release every plan though the third is cut off for good.
+- That runs make progress: every replica reaches the full diagnosis once the network recovers, and with the third cut off for good, two that match release every plan, and one that saw a mismatch gets the other's history.
 - For both of those, whole runs with random faults are compared with an independent model of every command and field, with no replica, one or two cut off for good.
 - That a small burn is at most 0.1% and a gram too high.
 - Injecting faults, reading the log and the options, the report's words, the exit code, and the warning about a wrong plan.

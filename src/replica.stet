@@ -4,6 +4,7 @@
 // A replica runs commands up to a checkpoint, votes, and waits there. Once two votes match, it
 // releases that plan and continues from it, so all replicas start each interval from one state.
 // If it sees two votes differ, it shares its history of the interval, for every replica to search.
+// It does so too when it gets a peer's history, since it may never hear the vote that differed.
 import ./ballot { ReplicaId }
 import ./checkpoint { Checkpoint }
 import ./history { Histories }
@@ -250,7 +251,10 @@ pub fn Replica.receive(edit self, sender: ReplicaId, take message: Message) -> L
 // A late vote can show a mismatch long after a plan's release, so histories are kept.
 fn Replica.share_history_if_needed(edit self, number: Size) -> List<Message> {
   edit checkpoint = @checkpoints[number]
-  if checkpoint.has_shared_history or not checkpoint.ballot.has_mismatch() { return [] }
+  (one, other) = @id.peers()
+  is_peer_searching = checkpoint.histories.has(one) or checkpoint.histories.has(other)
+  knows_of_search = checkpoint.ballot.has_mismatch() or is_peer_searching
+  if checkpoint.has_shared_history or not knows_of_search { return [] }
   states = checkpoint.histories.get(@id) else return []
   checkpoint.has_shared_history = true
   [Message { checkpoint: number, content: :history(states) }]

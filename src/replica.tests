@@ -114,7 +114,7 @@ test "a three-way disagreement halts a replica for good" {
   expect a.status() == :halted and a.released.is_empty() and not a.was_restored_at(0)
 }
 
-test "a replica shares its history once, and only after a mismatch" {
+test "a replica shares its history once, when it sees a mismatch" {
   var a = replica_named(:a)
   _ = run(edit a)
   expect a.receive(:b, vote(0, fuel(20))).is_empty()
@@ -123,6 +123,15 @@ test "a replica shares its history once, and only after a mismatch" {
   _ = run(edit a)
   expect a.receive(:c, vote(0, fuel(22))) == [history_of(0, [10, 20])]
   expect a.receive(:c, vote(0, fuel(22))).is_empty()
+}
+
+test "a replica that saw no mismatch answers a peer's history with its own, once" {
+  var a = replica_named(:a)
+  _ = run(edit a)
+  peer = each(ReplicaId.b, :c)
+  _ = a.receive(peer, vote(0, fuel(20)))
+  expect a.receive(peer, history_of(0, [10, 20])) == [history_of(0, [10, 20])]
+  expect a.receive(peer, history_of(0, [10, 20])).is_empty()
 }
 
 test "an outvoted replica shares the history that it had before it was restored" {

@@ -95,6 +95,24 @@ test "the history of a replica that missed the mismatch is searched too" with sc
   })
 }
 
+test "a mismatch is reported, though the replicas that released the plan missed it" with scenarios {
+  with_tool(() => {
+    faults = "--flip B:1:fuel:0 --loss 30 --outage B:3 --seed 6"
+    expect run_command(faults, input: "load 8").stdout.contains(
+      "  no replica heard all three votes, but another saw that A and B differ\n"
+        + "  no diagnosis: the histories that differ never arrived\n"
+    )
+  })
+}
+
+test "a vote that some replica heard isn't reported as missing" with scenarios {
+  with_tool(() => {
+    faults = "--flip B:1:fuel:0 --loss 30 --outage A:5 --outage B:5 --seed 11"
+    stdout = run_command(faults, input: "load 8").stdout
+    expect stdout.contains("    B=9 C=8\n") and not stdout.contains("no vote arrived from B")
+  })
+}
+
 test "the seed decides the random faults" with scenarios {
   with_tool(() => {
     faults = "log --random-flips 2 --interval 12 --loss 30 --duplication 30 --damage 30 --delay 9"

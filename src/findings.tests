@@ -2,8 +2,7 @@
 import random
 import ./ballot { ReplicaId }
 import ./memory { Flip }
-import ./model { Place, Round, Row, random_scenario, row_of }
-import ./network { Outage }
+import ./model { Place, Round, Row, cut_off_for_good, random_scenario, row_of }
 import ./planner { Field }
 import ./replica { Message }
 import ./report { Outcome }
@@ -75,14 +74,6 @@ test "once the network recovers, every replica has reached the model's conclusio
     expect report.of(run, scenario.log).outcome
       == outcome_after(passed, scenario, has_seen_split: true)
   }
-}
-
-// Cuts a replica off for good. Most runs are short, so half of the cuts come early.
-fn cut_off_for_good(edit scenario: Scenario, edit rng: random.Rng) -> ReplicaId {
-  lost = ReplicaId.all[rng.below(3)]
-  start = u32(rng.below(if rng.chance(0.5) { 15 } else { 60 }))
-  scenario.conditions.outages.push(Outage { replica: lost, start, end: none })
-  lost
 }
 
 // Checks that all that a replica holds is true, and that it concluded just what that shows.

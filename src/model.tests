@@ -150,6 +150,14 @@ pub fn random_scenario(edit rng: random.Rng) -> Scenario {
   Scenario { log, interval: rng.between(1, 6), flips, conditions, seed: rng.below(1_000_000) }
 }
 
+// Cuts a replica off for good. Most runs are short, so half of the cuts come early.
+pub fn cut_off_for_good(edit scenario: Scenario, edit rng: random.Rng) -> ReplicaId {
+  lost = ReplicaId.all[rng.below(3)]
+  start = u32(rng.below(if rng.chance(0.5) { 15 } else { 60 }))
+  scenario.conditions.outages.push(Outage { replica: lost, start, end: none })
+  lost
+}
+
 fn tiny_log(edit rng: random.Rng) -> List<Command> {
   List.filled_by(rng.between(1, 12), _ => {
     Command { action: if rng.chance(0.4) { :mass } else { :load }, amount: rng.below(4) }

@@ -1,4 +1,6 @@
+import random
 import ./memory { Flip }
+import ./model { cut_off_for_good, random_scenario }
 import ./network { Conditions, Outage }
 import ./replica { Replica }
 import ./simulation { Scenario }
@@ -117,4 +119,40 @@ test "a replica that never hears that it lost isn't reported as restored" {
   replicas[1] = Replica.new(:b, Frozen.of(copy log[..]), 3)
   text = checkpoint_lines(findings.collect(replicas)[0], log)
   expect text.ends_with("  B was outvoted, but cut off before it was restored\n")
+}
+
+// Checks the lines about a checkpoint's votes against what all three replicas heard there.
+fn expect_true_of_votes(lines: Str, replicas: [Replica], number: Size) {
+  ballots = replicas.map(each_replica => each_replica.checkpoints[number].ballot)
+  expect lines.contains("differ") == ballots.any(ballot => ballot.has_mismatch())
+  if lines.contains("no replica heard all three") {
+    expect ballots.all(ballot => ballot.vote_count() < 3)
+  }
+
+  for id in ReplicaId.all {
+    (one, other) = id.peers()
+    if lines.contains("no vote arrived from {id.label}") {
+      expect ballots[Int(one)].vote(id) is none and ballots[Int(other)].vote(id) is none
+    }
+
+    for (word, is_match) in [("match", true), ("differ", false)] {
+      if not lines.contains("{one.label} and {other.label} {word}") { continue }
+      expect ballots.any(ballot => {
+        ballot.vote(one) is some(x) and ballot.vote(other) is some(y) and (x == y) == is_match
+      })
+    }
+  }
+}
+
+test "whoever is cut off, the report is true of all three replicas" (seed: Int) {
+  var rng = random.new(seed)
+  for _ in 0..20 {
+    var scenario = random_scenario(edit rng)
+    for _ in 0..rng.between(1, 2) { _ = cut_off_for_good(edit scenario, edit rng) }
+    replicas = simulation.run(scenario).replicas
+    for number, finding in findings.collect(replicas) {
+      lines = checkpoint_lines(finding, scenario.log)
+      expect_true_of_votes(lines, replicas, number)
+    }
+  }
 }

@@ -22,7 +22,7 @@
 - A replica is restored as soon as it learns that it was outvoted, without waiting for the search.
 - A replica that's cut off is never blamed for its silence. When it's back, it runs the commands that it missed and is checked like the others.
 - Two replicas that differ wait for the third. If it never answers, release stalls, and the diagnosis covers just the two and says so.
-- If the replicas heard different things, the report shows the votes that one of them heard: one that released the plan if any did, and of those the one that heard most. It shows the diagnosis that rests on the most histories, and of those the earliest by command and then by field.
+- If the replicas heard different things, the report shows the votes that one of them heard: one that released the plan if any did, and of those the one that heard most. If another compared a vote that this one lacks, it says whether those two matched, but it never pools votes into a verdict. It shows the diagnosis that rests on the most histories, and of those the earliest by command and then by field.
 - A log is rejected if it's empty, or if a healthy planner can't carry it out. A replica whose damaged state makes a command impossible keeps its state for that command.
 - A frame that isn't acknowledged is repeated after the slowest round trip, or after a tick for each 256 bytes in it if that's longer.
 - A replica runs one command a tick. A run ends when nothing more can happen, so it waits out every outage that has an end.

@@ -68,7 +68,7 @@ The rules that a replica follows are in src/replica.stet, which has no clock or 
 - A replica that has seen a mismatch and has all three histories names the first command after which the three really differed. With only two, the missing one might differ earlier, and the report says so.
 
 **The findings that go to the report**
-- They cover each checkpoint in order, up to the first with no plan. A plan that any replica released is included, and the votes and the diagnosis are the fullest that a replica had, chosen as NOTES.md says.
+- They cover each checkpoint in order, up to the first with no plan. A plan that any replica released is included, and the votes and the diagnosis are the fullest that a replica had, chosen as NOTES.md says. If a replica compared a vote that those lack, its ballot is included too.
 
 The proofs stop at a replica's `step` and `receive`, and at those findings. They're about calls that return, and don't show that a run gets anywhere.
 

@@ -1,6 +1,6 @@
 // Collects what the replicas concluded at each checkpoint. It never pools their evidence, so it
 // holds nothing that no replica knew.
-import ./ballot { Ballot }
+import ./ballot { Ballot, ReplicaId }
 import ./checkpoint { Diagnosis }
 import ./history { Difference }
 import ./planner { Command, State }
@@ -12,6 +12,8 @@ pub data Finding {
   plan: State?,
   // The fullest ballot, from a replica that released the plan if there is one.
   ballot: Ballot,
+  // The ballots of the replicas that compared a vote which `ballot` lacks.
+  other_ballots: List<Ballot>,
   // The diagnosis that rests on the most histories, and of those the earliest by command and field.
   diagnosis: Diagnosis?,
   is_restored: Bool,
@@ -42,14 +44,22 @@ fn finding_at(replicas: [Replica], number: Size) -> Finding {
     (number < each_replica.released.size, each_replica.checkpoints[number].ballot.vote_count())
   }) else panic("a run has three replicas")
 
+  ballot = witness.checkpoints[number].ballot
+  ballots = replicas.map(each_replica => each_replica.checkpoints[number].ballot)
   diagnoses = replicas.filter_map(each_replica => each_replica.checkpoints[number].diagnose())
   Finding {
     position: witness.checkpoints[number].position(),
     plan: witness.released.get(number),
-    ballot: witness.checkpoints[number].ballot,
+    ballot,
+    other_ballots: ballots.filter(other => compares_more(other, ballot)),
     diagnosis: best_of(diagnoses),
     is_restored: replicas.any(each_replica => each_replica.was_restored_at(number)),
   }
+}
+
+fn compares_more(other: Ballot, ballot: Ballot) -> Bool {
+  other.vote_count() >= 2
+    and ReplicaId.all.any(id => other.vote(id) is not none and ballot.vote(id) is none)
 }
 
 fn best_of(diagnoses: [Diagnosis]) -> Diagnosis? {
@@ -87,6 +97,7 @@ spec fn Finding.sums_up(self, replicas: [Replica], number: Int) -> Bool {
   opaque
   (every each_replica in replicas { 0 <= number < each_replica.checkpoints.size })
     and @has_best_witness(replicas, number)
+    and @has_every_comparison(replicas, number)
     and @has_best_diagnosis(replicas, number)
     and @is_restored == any each_replica in replicas {
       number < each_replica.released.size
@@ -110,6 +121,20 @@ spec fn Finding.has_best_witness(self, replicas: [Replica], number: Int) -> Bool
         not has_released and votes <= @ballot.vote_count()
       } else {
         not has_released or votes <= @ballot.vote_count()
+      }
+    }
+}
+
+// Each other ballot is one replica's. If a replica heard two votes, its ballot is among them,
+// unless the main one has those voters too.
+spec fn Finding.has_every_comparison(self, replicas: [Replica], number: Int) -> Bool {
+  (every other in @other_ballots {
+    any hearer in replicas { hearer.checkpoints.get(number)?.ballot == other }
+  })
+    and every hearer in replicas {
+      if hearer.checkpoints.get(number)?.ballot is some(heard) and heard.vote_count() >= 2 {
+        @other_ballots.has(heard)
+          or every voter: ReplicaId { heard.vote(voter) is none or @ballot.vote(voter) is not none }
       }
     }
 }

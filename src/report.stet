@@ -50,11 +50,11 @@ fn checkpoint_lines(finding: Finding, log: [Command]) -> Text {
   ballot = finding.ballot
   var text = "Checkpoint at command {finding.position}: {headline(finding)}\n"
   if finding.plan is some(plan) { text.add("  plan: {fields(plan)}\n") }
-  if ballot.vote_count() == 2 { text.add("  no vote arrived from {voters(ballot, none)}\n") }
+  if ballot.vote_count() == 2 { text.add(missing_vote_line(finding)) }
 
   if finding.diagnosis is some(diagnosis) {
     text.add(diagnosis_lines(diagnosis, log))
-  } else if ballot.has_mismatch() {
+  } else if ballot.has_mismatch() or finding.other_ballots.any(other => other.has_mismatch()) {
     text.add("  no diagnosis: the histories that differ never arrived\n")
   }
 
@@ -77,13 +77,29 @@ fn headline(finding: Finding) -> Text {
   "STALLED, no replica had two votes to compare"
 }
 
+// A vote that's missing from the finding's ballot may still be on another replica's.
+fn missing_vote_line(finding: Finding) -> Text {
+  if finding.other_ballots.is_empty() {
+    return "  no vote arrived from {voters(finding.ballot, none)}\n"
+  }
+
+  comparisons = Set.of(finding.other_ballots.map(comparison)).keys().join(", and that ")
+  "  no replica heard all three votes, but another saw that {comparisons}\n"
+}
+
+// Returns "A and B match" or "A and B differ".
+fn comparison(ballot: Ballot) -> Text {
+  heard = names(ReplicaId.all.filter(id => ballot.vote(id) is not none))
+  if ballot.has_mismatch() { "{heard} differ" } else { "{heard} match" }
+}
+
 fn diagnosis_lines(diagnosis: Diagnosis, log: [Command]) -> Text {
   earliest = diagnosis.earliest
   since = if diagnosis.since == 0 { "the start" } else { "command {diagnosis.since}" }
   var text = "  first difference since {since}: {difference_lines(earliest, log)}"
   missing = ReplicaId.all.filter(id => earliest.values[Int(id)] is none)
   if not missing.is_empty() {
-    text.add("    {names(missing)}'s history never arrived, and might differ earlier\n")
+    text.add("    {names(missing)}'s history didn't reach this search, and might differ earlier\n")
   }
 
   if diagnosis.blame is some(blame) and blame.drifted != earliest {

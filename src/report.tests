@@ -82,7 +82,7 @@ test "two that differ are diagnosed without the third" {
     "  no vote arrived from C",
     "  first difference since the start: command 3 (load 32), field fuel",
     "    A=32 B=33",
-    "    C's history never arrived, and might differ earlier",
+    "    C's history didn't reach this search, and might differ earlier",
   ])
 }
 
@@ -119,6 +119,28 @@ test "a replica that never hears that it lost isn't reported as restored" {
   replicas[1] = Replica.new(:b, Frozen.of(copy log[..]), 3)
   text = checkpoint_lines(findings.collect(replicas)[0], log)
   expect text.ends_with("  B was outvoted, but cut off before it was restored\n")
+}
+
+fn ballot_of(votes: [(ReplicaId, State)]) -> Ballot {
+  var ballot = Ballot.new()
+  for (voter, state) in votes { ballot.cast(voter, state) }
+  ballot
+}
+
+test "each pair of votes that another replica compared is named once" {
+  (a, b) = (State { fuel: 1 }, State { fuel: 2 })
+  (voter, ending) = each((ReplicaId.a, ""), (ReplicaId.c, ", and that B and C differ"))
+  finding = Finding {
+    position: 3,
+    plan: a,
+    ballot: ballot_of([(:a, a), (:c, a)]),
+    other_ballots: [ballot_of([(:a, a), (:b, b)]), ballot_of([(voter, a), (:b, b)])],
+    diagnosis: none,
+    is_restored: false,
+  }
+
+  expect missing_vote_line(finding)
+    == "  no replica heard all three votes, but another saw that A and B differ{ending}\n"
 }
 
 // Checks the lines about a checkpoint's votes against what all three replicas heard there.

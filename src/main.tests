@@ -113,6 +113,17 @@ test "a vote that some replica heard isn't reported as missing" with scenarios {
   })
 }
 
+test "an outvoted replica that stayed in reach isn't reported as cut off" with scenarios {
+  with_tool(() => {
+    // C's vote reaches only B before C is cut off.
+    faults = "--interval 1 --flip A:1:fuel:0 --loss 30 --outage C:3 --seed 1"
+    stdout = run_command(faults, input: "load 8\nload 8").stdout
+    expect stdout.contains(
+      "  A was outvoted, but not restored: it never heard both of the others\n"
+    )
+  })
+}
+
 test "the seed decides the random faults" with scenarios {
   with_tool(() => {
     faults = "log --random-flips 2 --interval 12 --loss 30 --duplication 30 --damage 30 --delay 9"

@@ -166,6 +166,22 @@ fn expect_true_of_votes(lines: Str, replicas: [Replica], number: Size) {
   }
 }
 
+// Checks the line about an outvoted replica against what happened to it.
+fn expect_true_of_outvoted(lines: Str, replicas: [Replica], number: Size) {
+  for subject in replicas {
+    (_, some(rest)) = lines.cut_text("{subject.id.label} was outvoted, ") else continue
+    (one, other) = subject.id.peers()
+    ballot = subject.checkpoints[number].ballot
+    expect ballot.vote(subject.id) is not none
+    if number < subject.released.size {
+      expect rest == "and restored\n"
+    } else {
+      expect ballot.vote(one) is none or ballot.vote(other) is none
+      expect rest == "but not restored: it never heard both of the others\n"
+    }
+  }
+}
+
 test "whoever is cut off, the report is true of all three replicas" (seed: Int) {
   var rng = random.new(seed)
   for _ in 0..20 {
@@ -175,6 +191,7 @@ test "whoever is cut off, the report is true of all three replicas" (seed: Int) 
     for number, finding in findings.collect(replicas) {
       lines = checkpoint_lines(finding, scenario.log)
       expect_true_of_votes(lines, replicas, number)
+      expect_true_of_outvoted(lines, replicas, number)
     }
   }
 }

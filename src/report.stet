@@ -59,7 +59,12 @@ fn checkpoint_lines(finding: Finding, log: [Command]) -> Text {
   }
 
   if ballot.outvoted() is some(outvoted) {
-    fate = if finding.is_restored { "and restored" } else { "but cut off before it was restored" }
+    fate = if finding.is_restored {
+      "and restored"
+    } else {
+      "but not restored: it never heard both of the others"
+    }
+
     text.add("  {outvoted.label} was outvoted, {fate}\n")
   }
 

@@ -118,7 +118,7 @@ test "a replica that never hears that it lost isn't reported as restored" {
 
   replicas[1] = Replica.new(:b, Frozen.of(copy log[..]), 3)
   text = checkpoint_lines(findings.collect(replicas)[0], log)
-  expect text.ends_with("  B was outvoted, but cut off before it was restored\n")
+  expect text.ends_with("  B was outvoted, but not restored: it never heard both of the others\n")
 }
 
 fn ballot_of(votes: [(ReplicaId, State)]) -> Ballot {

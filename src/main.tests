@@ -124,6 +124,26 @@ test "an outvoted replica that stayed in reach isn't reported as cut off" with s
   })
 }
 
+test "a wrong plan that follows another is marked too" with scenarios {
+  with_tool(() => {
+    stdout = run_command("log --flip A:6:fuel:1 --flip C:6:fuel:1").stdout
+    expect stdout.contains("last_burn=7248\n  WARNING: this plan is wrong\n")
+    expect stdout.contains("WARNING: 2 wrong plans released, the first at command 8. ")
+  })
+}
+
+test "different errors that make two replicas skip a burn aren't called the same" with scenarios {
+  with_tool(() => {
+    log = "mass 1000\nload 1000\nengine 1000\nburn 100\nmass 1000\nengine 1000"
+    faults = "--interval 6 --flip A:3:dry_mass:63 --flip B:3:exhaust_speed:63"
+    result = run_command(faults, input: log)
+    expect result.exit_code == 3
+    expect result.stdout.ends_with(
+      "Two replicas reached the same wrong state, which no vote can catch.\n"
+    )
+  })
+}
+
 test "the seed decides the random faults" with scenarios {
   with_tool(() => {
     faults = "log --random-flips 2 --interval 12 --loss 30 --duplication 30 --damage 30 --delay 9"

@@ -195,3 +195,21 @@ test "whoever is cut off, the report is true of all three replicas" (seed: Int) 
     }
   }
 }
+
+test "just the plans that a fault-free run wouldn't give are marked as wrong" (seed: Int) {
+  var rng = random.new(seed)
+  for _ in 0..20 {
+    var scenario = random_scenario(edit rng)
+
+    // Another replica shares the first error, so that wrong plans are common.
+    if scenario.flips.first() is some(first) {
+      scenario.flips.push(Flip { ..first, replica: first.replica.peers().0 })
+    }
+
+    text = of(simulation.run(scenario), scenario.log).text
+    marks = text.split_text("Checkpoint at").map(lines => lines.contains("this plan is wrong"))
+    rounds = model.rounds(scenario)
+    expect marks[1..]
+      == rounds.map(round => round.plan() is some(plan) and plan != round.fault_free)
+  }
+}

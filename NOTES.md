@@ -1,7 +1,7 @@
 # Notes
 
 ## Open questions
-- **Two replicas with the same error.** They match on every field, so the spec's rule releases their plan and outvotes the healthy one. No vote can tell. The replicas follow the rule, and the command, which knows the fault-free answer, warns that the plan is wrong.
+- **Two replicas in the same wrong state.** They match on every field, so the spec's rule releases their plan and outvotes the healthy one. No vote can tell. The replicas follow the rule, and the command, which knows the fault-free answer, marks each plan that's wrong.
 - **The earliest difference may not be the outvoted replica's.** Another replica may have had an error that a later command overwrote. The spec asks for the earliest differing command, so that one is named. The first command and field in which the outvoted replica was the odd one out are named as well.
 - **Is a halt final?** It's taken to be: after a three-way disagreement no later plan is released either, since there's no agreed state to go on from.
 

@@ -29,7 +29,7 @@ Some others to try (`--help` lists every option):
 | 0 | Every plan was released, with or without a repair |
 | 1 | Release halted or stalled |
 | 2 | A bad option or log, or the report couldn't be written |
-| 3 | Two replicas had the same error, so a wrong plan was released |
+| 3 | Two replicas reached the same wrong state, so a wrong plan was released. The report marks each one |
 
 ## The log
 Each line has one command, with a whole number from 0 to 10^15. `#` starts a comment. Commands are numbered from 1, leaving out comments and blank lines.

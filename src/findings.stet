@@ -76,10 +76,10 @@ fn best_of(diagnoses: [Diagnosis]) -> Diagnosis? {
   })
 }
 
-// The position of the first released plan that a fault-free run wouldn't give. That takes the same
-// error in two replicas, and only the simulator can see it.
-pub fn first_wrong_plan(findings: [Finding], log: [Command]) -> Size? {
-  var state = State {}, position: Size = 0
+// The positions of the released plans that a fault-free run wouldn't give. That takes two replicas
+// in the same wrong state, and only the simulator can see it.
+pub fn wrong_plans(findings: [Finding], log: [Command]) -> List<Size> {
+  var wrong = List<Size>(), state = State {}, position: Size = 0
   for finding in findings {
     plan = finding.plan else break
     for command in log[position..finding.position] {
@@ -87,10 +87,10 @@ pub fn first_wrong_plan(findings: [Finding], log: [Command]) -> Size? {
     }
 
     position = finding.position
-    if plan != state { return position }
+    if plan != state { wrong.push(position) }
   }
 
-  none
+  wrong
 }
 
 spec fn Finding.sums_up(self, replicas: [Replica], number: Int) -> Bool {

@@ -69,8 +69,8 @@ test "once the network recovers, every replica has reached the model's conclusio
     }
 
     passed = rounds.filter(round => round.plan() is not none)
-    expect first_wrong_plan(findings, scenario.log).map(position => Int(position))
-      == passed.first_where(round => round.plan() != round.fault_free)?.position
+    expect wrong_plans(findings, scenario.log).map(position => Int(position))
+      == passed.filter(round => round.plan() != round.fault_free).map(round => round.position)
     expect report.of(run, scenario.log).outcome
       == outcome_after(passed, scenario, has_seen_split: true)
   }
@@ -205,10 +205,10 @@ test "the same error in two replicas wins the vote, and only the simulator knows
   log = List.filled(4, Command { action: :load, amount: 10 })
   flips = [ReplicaId.a, :c].map(id => Flip { replica: id, position: 3, field: :fuel, bit: 8 })
   fooled = collect(simulation.run(Scenario { log, interval: 2, flips }).replicas)
-  expect fooled[1].ballot.outvoted() == :b and first_wrong_plan(fooled, log) == 4
+  expect fooled[1].ballot.outvoted() == :b and wrong_plans(fooled, log) == [4]
 
   repaired = collect(simulation.run(Scenario { log, interval: 2, flips: [flips[0]] }).replicas)
-  expect first_wrong_plan(repaired, log) is none
+  expect wrong_plans(repaired, log).is_empty()
 }
 
 // A replica that has run a log of two commands, and held these states after them.

@@ -13,10 +13,13 @@ pub data Report { text: Text, outcome: Outcome }
 
 pub fn of(run: Run, log: [Command]) -> Report {
   found = findings.collect(run.replicas)
+  wrong = Set.of(findings.wrong_plans(found, log))
   var text = ""
   for strike in run.strikes { text.add(strike_line(strike)) }
   if not run.strikes.is_empty() { text.add("\n") }
-  for finding in found { text.add(checkpoint_lines(finding, log)) }
+  for finding in found {
+    text.add(checkpoint_lines(finding, log, is_wrong: wrong.has(finding.position)))
+  }
 
   traffic = run.traffic
   text.add("\nNetwork: {traffic.sent} frames in {run.ticks} ticks; {traffic.lost} lost, ")
@@ -27,9 +30,10 @@ pub fn of(run: Run, log: [Command]) -> Report {
   released = found.count(finding => finding.plan is not none)
   total = run.replicas[0].checkpoints.size
   text.add("Result: {released.with_commas()} of {total.with_noun("plan", "plans")} released\n")
-  if findings.first_wrong_plan(found, log) is some(position) {
-    text.add("WARNING: the plan at command {position} is wrong. ")
-    text.add("Two replicas had the same error, which no vote can catch.\n")
+  if wrong.keys().min() is some(first) {
+    plans = wrong.size.with_noun("wrong plan", "wrong plans")
+    text.add("WARNING: {plans} released, the first at command {first}. ")
+    text.add("Two replicas reached the same wrong state, which no vote can catch.\n")
     return Report { text, outcome: :wrong_plan }
   }
 
@@ -46,10 +50,11 @@ fn strike_line(strike: Strike) -> Text {
     + "{flip.position} ({strike.before} became {strike.after})\n"
 }
 
-fn checkpoint_lines(finding: Finding, log: [Command]) -> Text {
+fn checkpoint_lines(finding: Finding, log: [Command], is_wrong: Bool) -> Text {
   ballot = finding.ballot
   var text = "Checkpoint at command {finding.position}: {headline(finding)}\n"
   if finding.plan is some(plan) { text.add("  plan: {fields(plan)}\n") }
+  if is_wrong { text.add("  WARNING: this plan is wrong\n") }
   if ballot.vote_count() == 2 { text.add(missing_vote_line(finding)) }
 
   if finding.diagnosis is some(diagnosis) {

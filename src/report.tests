@@ -117,7 +117,7 @@ test "a replica that never hears that it lost isn't reported as restored" {
   }).replicas
 
   replicas[1] = Replica.new(:b, Frozen.of(copy log[..]), 3)
-  text = checkpoint_lines(findings.collect(replicas)[0], log)
+  text = checkpoint_lines(findings.collect(replicas)[0], log, is_wrong: false)
   expect text.ends_with("  B was outvoted, but not restored: it never heard both of the others\n")
 }
 
@@ -189,7 +189,7 @@ test "whoever is cut off, the report is true of all three replicas" (seed: Int) 
     for _ in 0..rng.between(1, 2) { _ = cut_off_for_good(edit scenario, edit rng) }
     replicas = simulation.run(scenario).replicas
     for number, finding in findings.collect(replicas) {
-      lines = checkpoint_lines(finding, scenario.log)
+      lines = checkpoint_lines(finding, scenario.log, is_wrong: false)
       expect_true_of_votes(lines, replicas, number)
       expect_true_of_outvoted(lines, replicas, number)
     }

@@ -19,3 +19,8 @@ test "a log that can't be flown is rejected" {
   expect parse("load 1000000000000000\n".repeat(9_224)) fails :impossible(9_224, :too_large)
   expect parse("# Nothing yet\n") fails :empty
 }
+
+test "a comment ends at a carriage return" {
+  expect parse("mass 5  # dry\rload 3\r")
+    == [Command { action: :mass, amount: 5 }, Command { action: :load, amount: 3 }]
+}

@@ -24,3 +24,34 @@ test "a comment ends at a carriage return" {
   expect parse("mass 5  # dry\rload 3\r")
     == [Command { action: :mass, amount: 5 }, Command { action: :load, amount: 3 }]
 }
+
+type Ending = lf | cr_lf | cr
+data Line { amount: Amount?, comment: Text?, ending: Ending }
+
+test "no command is lost or misnumbered, however the lines end" (lines: List<Line>) {
+  var text = "load 1\n", commands: List<Command> = [Command { action: :load, amount: 1 }]
+  for line in lines {
+    // The space keeps a blank line's LF apart from a CR before it.
+    text.add(" ")
+    if line.amount is some(amount) {
+      text.add("mass {amount}")
+      commands.push(Command { action: :mass, amount })
+    }
+
+    if line.comment is some(comment) { text.add("#" + comment.replace("\r", "").replace("\n", "")) }
+
+    text.add(match line.ending {
+      :lf => "\n"
+      :cr_lf => "\r\n"
+      :cr => "\r"
+    })
+  }
+
+  expect parse(text) == commands
+  _ = parse(text + "fly") catch problem {
+    expect problem == :unreadable(lines.size + 2)
+    return
+  }
+
+  panic("the last line isn't a command")
+}

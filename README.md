@@ -32,7 +32,7 @@ Some others to try (`--help` lists every option):
 | 3 | Two replicas reached the same wrong state, so a wrong plan was released. The report marks each one |
 
 ## The log
-Each line has one command, with a whole number from 0 to 10^15. `#` starts a comment. Commands are numbered from 1, leaving out comments and blank lines.
+Each line has one command, with a whole number from 0 to 10^15. `#` starts a comment. A line ends in LF, CR LF or CR. Commands are numbered from 1, leaving out comments and blank lines.
 
 | Command | Effect |
 |-|-|

@@ -18,7 +18,10 @@ pub fn LogError.message(self) -> Text {
 // that no plan leaves a maneuver out.
 pub fn parse(text: Str) -> List<Command> {
   var commands = List<Command>(), state = State {}
-  for index, line in text.lines() {
+
+  // A bare CR ends a line too, or a comment before it would swallow the commands that follow.
+  unix_text = text.replace("\r\n", "\n").replace("\r", "\n")
+  for index, line in unix_text.lines() {
     (content, _) = line.cut('#')
     if content.is_blank() { continue }
     command = parse_command(content) else fail LogError.unreadable(index + 1)

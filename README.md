@@ -63,7 +63,7 @@ The rules that a replica follows are in src/replica.stet, which has no clock or 
 
 **The three together,** if each message that's delivered is one that its sender sent. Messages may be lost, late, repeated or out of order.
 - Two different replicas computed each released plan at its log position, and no two replicas release different plans there. Missing votes can delay a verdict, but not change it.
-- If at most one machine has errors in each interval, every released plan is the fault-free one, no healthy machine is blamed, and there's no halt.
+- If at most one machine has errors in each interval, every released plan is the fault-free one, no healthy machine is blamed, and there's no halt. A machine has no errors in an interval if its memory kept each result there unchanged.
 - If all three results differ, no replica releases that plan or a later one, or blames anyone there.
 - A replica that has seen a mismatch and has all three histories names the first command after which the three really differed. With only two, the missing one might differ earlier, and the report says so.
 

@@ -317,3 +317,71 @@ spec fn Replica.keeps_consistent(self, before: Replica, peer: Replica, sent: Mes
     and (peer.has_heard_truly(self) or not peer.has_heard_truly(before))
     and (@stands_by(sent) or not before.stands_by(sent))
 }
+
+// One replica's move that keeps it consistent with each of the three keeps the three consistent.
+pub proof fn a_move_keeps_the_trio_consistent(trio: Trio, after: Replica, sent: Message) {
+  spec before = trio.at(after.id)
+
+  require trio.is_consistent(), after.has_schedule_of(before)
+  require every peer: ReplicaId { after.keeps_consistent(before, trio.at(peer), sent) }
+
+  claim trio.replacing(after).is_consistent()
+}
+
+spec fn Trio.replacing(self, moved: Replica) -> Trio {
+  match moved.id {
+    :a => Trio { ..self, a: moved }
+    :b => Trio { ..self, b: moved }
+    :c => Trio { ..self, c: moved }
+  }
+}
+
+// Rule 2's premises can be met. A replica is healthy in an interval until its memory changes a
+// result there, and every log has a fault-free run.
+pub fn starting_is_healthy(
+  id: ReplicaId,
+  log: Frozen<List<Command>>,
+  interval: Interval,
+  number: Size,
+) -> ProofOnly<Bool> {
+  claim result
+
+  started = Replica.new(id, log, interval)
+  proof_only(started.is_healthy_in(number))
+}
+
+pub fn a_faithful_step_is_healthy(before: Replica, number: Size) -> ProofOnly<Bool> {
+  claim result
+
+  var after = copy before
+  _ = after.step((_, state) => state)
+  proof_only(after.is_healthy_in(number) or not before.is_healthy_in(number))
+}
+
+pub fn receiving_is_healthy(
+  before: Replica,
+  sender: ReplicaId,
+  message: Message,
+  number: Size,
+) -> ProofOnly<Bool> {
+  claim result
+
+  var after = copy before
+  _ = after.receive(sender, message)
+  proof_only(after.is_healthy_in(number) or not before.is_healthy_in(number))
+}
+
+pub fn fault_free_run(log: [Command]) -> List<State> {
+  claim is_fault_free_run(result, log)
+
+  var states: List<State> = [State {}]
+  for index, command in log {
+    invariant is_fault_free_run(states, log[..index])
+
+    var state = states[index]
+    state.apply(command) catch _ {}
+    states.push(state)
+  }
+
+  states
+}

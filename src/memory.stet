@@ -81,6 +81,14 @@ test "a flip changes one bit, on one replica at one position" {
     == [(7, 5), (0, Int.min_value())]
 }
 
+test "random flips reach every replica, command, field and bit, and no other command" {
+  var rng = random.new(1)
+  flips = List.filled_by(2_000, _ => Flip.random(edit rng, 3))
+  expect Set.of(flips.map(flip => Int(flip.position))) == Set.of([1, 2, 3])
+  expect Set.of(flips.map(flip => (flip.replica, flip.field))).size == 3 * 6
+  expect Set.of(flips.map(flip => Int(flip.bit))).size == 64
+}
+
 test "a flip reads back as it's printed" (flip: Flip) { expect Flip.read("{flip}") == flip }
 
 test "text that isn't a flip is refused" {

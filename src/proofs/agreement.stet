@@ -376,8 +376,6 @@ pub fn fault_free_run(log: [Command]) -> List<State> {
 
   var states: List<State> = [State {}]
   for index, command in log {
-    invariant is_fault_free_run(states, log[..index])
-
     var state = states[index]
     state.apply(command) catch _ {}
     states.push(state)

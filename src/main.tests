@@ -124,6 +124,56 @@ test "an outvoted replica that stayed in reach isn't reported as cut off" with s
   })
 }
 
+// Checks the exit code, and the lines that give each checkpoint's verdict and who was outvoted.
+fn expect_verdicts(options: Str, exit_code: u8, verdicts: [Str]) {
+  result = run_command("log {options}")
+  expect result.exit_code == exit_code
+  expect result.stdout.lines()
+      .filter(line => line.starts_with("Checkpoint") or line.contains("outvoted"))
+    == verdicts
+}
+
+// A misses C's votes, since C is lost for good before A is back.
+test "a replica that missed the third's vote gets it from its peer" with scenarios {
+  (bad, healthy) = each(("A", "B"), ("B", "A"))
+  with_tool(() => {
+    expect_verdicts("--flip {bad}:2:fuel:3 --outage A:0-20 --outage C:7", 0, [
+      "Checkpoint at command 4: released, {healthy} and C match",
+      "  {bad} was outvoted, and restored",
+      "Checkpoint at command 8: released, A and B match",
+      "Checkpoint at command 12: released, A and B match",
+    ])
+  })
+}
+
+test "a replica is restored as far as its peer has the third's votes, and no further"
+    with scenarios {
+  faults = "--flip A:2:fuel:3 --flip A:6:clock:0 --outage A:0-20"
+  with_tool(() => {
+    expect_verdicts("{faults} --outage C:12", 0, [
+      "Checkpoint at command 4: released, B and C match",
+      "  A was outvoted, and restored",
+      "Checkpoint at command 8: released, B and C match",
+      "  A was outvoted, and restored",
+      "Checkpoint at command 12: released, A and B match",
+    ])
+
+    expect_verdicts("{faults} --outage C:7", 1, [
+      "Checkpoint at command 4: released, B and C match",
+      "  A was outvoted, and restored",
+      "Checkpoint at command 8: STALLED, two replicas differ, so neither is blamed",
+    ])
+  })
+}
+
+test "three that differ halt, though two of them were never in touch" with scenarios {
+  with_tool(() => {
+    expect_verdicts("--flip A:2:fuel:3 --flip B:3:clock:0 --outage A:0-20 --outage C:7", 1, [
+      "Checkpoint at command 4: HALTED, all three replicas differ, so none is blamed",
+    ])
+  })
+}
+
 test "a wrong plan that follows another is marked too" with scenarios {
   with_tool(() => {
     stdout = run_command("log --flip A:6:fuel:1 --flip C:6:fuel:1").stdout

@@ -3,6 +3,7 @@ import random
 import ./ballot { ReplicaId }
 import ./memory { Flip }
 import ./model { Place, Round, Row, cut_off_for_good, random_scenario, row_of }
+import ./network { Outage }
 import ./planner { Field }
 import ./replica { Message }
 import ./report { Outcome }
@@ -110,6 +111,8 @@ fn expect_true_to_model(hearer: Replica, rounds: [Round]) {
 
 // Checks that two replicas that can reach each other got as far as they could without the third.
 fn expect_no_waiting(one: Replica, other: Replica, rounds: [Round]) {
+  // Neither is left behind, and they stall only where neither has the third's vote.
+  expect one.released == other.released and one.status() == other.status()
   for number, round in rounds {
     is_match = round.votes()[Int(one.id)] == round.votes()[Int(other.id)]
     for (hearer, peer) in [(one, other.id), (other, one.id)] {
@@ -120,7 +123,7 @@ fn expect_no_waiting(one: Replica, other: Replica, rounds: [Round]) {
       }
     }
 
-    if number >= min(one.released.size, other.released.size) { return }
+    if number >= one.released.size { return }
   }
 }
 
@@ -171,7 +174,13 @@ fn rank(place: Place) -> (Int, Int, Int) {
 
 fn run_without_one(edit rng: random.Rng) -> Outcome {
   var scenario = random_scenario(edit rng)
-  (one, other) = cut_off_for_good(edit scenario, edit rng).peers()
+  lost = cut_off_for_good(edit scenario, edit rng)
+  expect_two_carry_on(scenario, lost)
+}
+
+// Checks a run in which just one replica is cut off for good, and returns how it ended.
+fn expect_two_carry_on(scenario: Scenario, lost: ReplicaId) -> Outcome {
+  (one, other) = lost.peers()
   run = simulation.run(scenario)
   expect_no_waiting(run.replicas[Int(one)], run.replicas[Int(other)], model.rounds(scenario))
   for (searcher, peer) in [(one, other), (other, one)] {
@@ -184,6 +193,19 @@ fn run_without_one(edit rng: random.Rng) -> Outcome {
 test "a replica that's cut off for good changes nothing, and isn't waited for" (seed: Int) {
   var rng = random.new(seed)
   for _ in 0..10 { _ = run_without_one(edit rng) }
+}
+
+test "a replica that's away while another is lost gets as far as its peer" (seed: Int) {
+  var rng = random.new(seed)
+  for _ in 0..10 {
+    var scenario = random_scenario(edit rng)
+    scenario.conditions.outages.clear()
+    lost = cut_off_for_good(edit scenario, edit rng)
+    (one, other) = lost.peers()
+    away = if rng.chance(0.5) { one } else { other }
+    scenario.conditions.outages.push(Outage { replica: away, start: u32(rng.below(10)), end: 100 })
+    _ = expect_two_carry_on(scenario, lost)
+  }
 }
 
 test "those runs end in every way" {

@@ -24,6 +24,13 @@ test "a message is repeated until it's acknowledged" {
   expect sender.due_at() is none and receiver.due_at() is none
 }
 
+// A frame's size decides when it's repeated, so a larger vote would change the timing of every run.
+test "a vote's frame keeps its size" {
+  var sender = Link.new(10)
+  sender.queue(vote(0))
+  expect frame_from(edit sender, 0).size == 42
+}
+
 test "a frame with any one bit flipped, or cut short, is ignored" {
   var sender = Link.new(10), receiver = Link.new(10)
   sender.queue(vote(0))

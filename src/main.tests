@@ -53,6 +53,33 @@ test "a flipped bit is traced and repaired" with scenarios {
   })
 }
 
+const matching = """
+  Checkpoint at command 4: released, A, B and C match
+    plan: clock=18900 dry_mass=1200000 fuel=950000 exhaust_speed=3100000 delta_v=0 last_burn=0
+  Checkpoint at command 8: released, A and B match
+    plan: clock=129900 dry_mass=1200000 fuel=282047 exhaust_speed=3100000 delta_v=1150000 last_burn=288541
+    no vote arrived from C
+  Checkpoint at command 12: released, A and B match
+    plan: clock=172900 dry_mass=1200000 fuel=125005 exhaust_speed=2200000 delta_v=1492000 last_burn=7248
+    no vote arrived from C
+
+  Network: 40 frames in 30 ticks; 0 lost, 0 duplicated, 0 damaged, 26 cut off
+  Result: 3 of 3 plans released
+  """
+
+test "a run in which no votes differ sends just the replicas' own votes" with scenarios {
+  with_tool(() => {
+    expect run_command("log --outage A:0-20 --outage C:7")
+      == CommandResult { stdout: "{matching}\n" }
+
+    faults = "--loss 20 --damage 10 --duplication 10 --outage A:0-900 --outage C:1500"
+    stdout = run_command("--interval 1 {faults}", input: "load 1000000000000\n".repeat(200)).stdout
+    expect stdout.contains(
+      "Network: 1583 frames in 1108 ticks; 318 lost, 144 duplicated, 75 damaged, 689 cut off\n"
+    )
+  })
+}
+
 fn expect_ending(options: Str, exit_code: u8, ending: Str) {
   result = run_command("log {options}")
   expect result.exit_code == exit_code and result.stdout.ends_with("{ending}\n")

@@ -1,6 +1,6 @@
 # drift
 
-Three replicas, A, B and C, run the same spacecraft planning commands and compare their whole states at checkpoints. A plan is released when two match. After a mismatch they search their saved histories for the first command and field that differed, and the outvoted replica is restored. The command simulates all three, injects memory errors and network faults, and prints the diagnosis.
+Three replicas, A, B and C, run the same spacecraft planning commands and compare their whole states at checkpoints. A plan is released when two match. After a mismatch they search their saved histories for the first command and field that differed, and the outvoted replica is restored. They also pass on each other's votes, so a replica that missed one isn't left behind. The command simulates all three, injects memory errors and network faults, and prints the diagnosis.
 
 ## Running it
 
@@ -21,6 +21,8 @@ Some others to try (`--help` lists every option):
     tmp/main examples/transfer.txt --flip A:5:fuel:3 --flip C:7:clock:0
     # A and B differ, and C is cut off for good, so release stalls.
     tmp/main examples/transfer.txt --flip A:9:fuel:3 --outage C:0
+    # C is lost before A is back, so B passes C's vote on, and A is restored.
+    tmp/main examples/transfer.txt --flip A:2:fuel:3 --outage A:0-20 --outage C:7
     # Random faults, which the seed repeats.
     tmp/main examples/transfer.txt --random-flips 3 --damage 20 --duplication 10 --outage C:0-100 --seed 1
 
@@ -56,12 +58,13 @@ The rules that a replica follows are in src/replica.stet, which has no clock or 
 **Each replica,** whatever its memory does and whatever messages it gets
 - Its checkpoints cover the log from end to end, one after each interval and one at the end.
 - It runs the log's commands in order, each on the state before it. Its history holds the state after each command at that command's position, and is never rewritten. Its vote is the last state of that history.
-- It sends each vote as it casts it, and its history once it has voted and either seen a mismatch or been sent a peer's history. It sends nothing but its own votes and histories. A peer's vote or history counts once, for its sender, at the checkpoint that it names.
+- It sends each vote as it casts it, and its history once it has voted and either seen a mismatch or been sent a peer's history. It passes on both peers' votes once it has all three and two of them differ. It sends nothing but its own votes and histories, and peers' votes just as it heard them.
+- A peer's vote counts once, for the replica that cast it and not for one that carried it, at the checkpoint that it names. A history counts once, for its sender. No message can stand in for its own vote.
 - It releases a plan only if it holds two replicas' votes for exactly that state at that checkpoint, and it never takes a plan back.
 - Once it has voted and holds two matching votes, it releases the plan, and runs the next command on exactly that plan. That's how the outvoted one is restored.
 - Among the histories that it has for an interval, its diagnosis names the earliest command that differs, the first field that differs there, and the saved values. With all three, it also names the first command and field in which the outvoted replica was the odd one out.
 
-**The three together,** if each message that's delivered is one that its sender sent. Messages may be lost, late, repeated or out of order.
+**The three together,** if each message that's delivered is one that its sender sent. Messages may be lost, late, repeated or out of order, and votes may be passed on.
 - Two different replicas computed each released plan at its log position, and no two replicas release different plans there. Missing votes can delay a verdict, but not change it.
 - If at most one machine has errors in each interval, every released plan is the fault-free one, no healthy machine is blamed, and there's no halt. A machine has no errors in an interval if its memory kept each result there unchanged.
 - If all three results differ, no replica releases that plan or a later one, or blames anyone there.
@@ -74,8 +77,9 @@ The proofs stop at a replica's `step` and `receive`, and at those findings. They
 
 ## What's only tested
 - That the links and the simulator deliver each message unchanged and under its sender's name, which the proofs about the three suppose. Damage is caught by a CRC-32, and the simulated network flips only one bit of a frame.
-- That runs make progress: every replica reaches the full diagnosis once the network recovers, and with the third cut off for good, two that match release every plan, and one that saw a mismatch gets the other's history.
+- That runs make progress: every replica reaches the full diagnosis once the network recovers, and with the third cut off for good, the other two release the same plans, stall only where they differ and neither has the third's vote, and get each other's history after a mismatch.
 - For both of those, whole runs with random faults are compared with an independent model of every command and field, with no replica, one or two cut off for good.
+- That no vote is passed on in a run where no two differ.
 - That a small burn is at most 0.1% and a gram too high.
 - Injecting faults, reading the log and the options, the report's words, the exit code, and the warning about a wrong plan.
 - A log of a million commands. It takes a few seconds, and from 0.3 to 1.6 GB, since every history is kept.

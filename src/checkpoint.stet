@@ -6,6 +6,7 @@ pub data Checkpoint {
   histories: Histories,
   ballot: Ballot = Ballot.new(),
   has_shared_history: Bool = false,
+  has_passed_on_votes: Bool = false,
 }
 
 pub fn Checkpoint.position(self) -> Size { @histories.end }

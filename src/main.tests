@@ -42,7 +42,7 @@ const repaired = """
   Checkpoint at command 12: released, A, B and C match
     plan: clock=172900 dry_mass=1200000 fuel=125005 exhaust_speed=2200000 delta_v=1492000 last_burn=7248
 
-  Network: 31 frames in 42 ticks; 3 lost, 0 duplicated, 0 damaged, 0 cut off
+  Network: 30 frames in 33 ticks; 3 lost, 0 duplicated, 0 damaged, 0 cut off
   Result: 3 of 3 plans released
   """
 
@@ -140,14 +140,18 @@ test "a vote that some replica heard isn't reported as missing" with scenarios {
   })
 }
 
-test "an outvoted replica that stayed in reach isn't reported as cut off" with scenarios {
+test "an outvoted replica is restored if it stays in reach, and otherwise the report says why not"
+    with scenarios {
   with_tool(() => {
     // C's vote reaches only B before C is cut off.
     faults = "--interval 1 --flip A:1:fuel:0 --loss 30 --outage C:3 --seed 1"
     stdout = run_command(faults, input: "load 8\nload 8").stdout
-    expect stdout.contains(
-      "  A was outvoted, but not restored: it never heard both of the others\n"
-    )
+    expect stdout.contains("  A was outvoted, and restored\n")
+
+    // A is back just long enough for its vote to reach B.
+    brief_return = "log --flip A:2:fuel:3 --outage A:0-20 --outage A:22 --outage C:7"
+    expect run_command(brief_return).stdout
+      .contains("  A was outvoted, but not restored: it never heard both of the others\n")
   })
 }
 
@@ -170,6 +174,19 @@ test "a replica that missed the third's vote gets it from its peer" with scenari
       "Checkpoint at command 8: released, A and B match",
       "Checkpoint at command 12: released, A and B match",
     ])
+  })
+}
+
+test "a vote that's passed on is reported like any other, and comes with no history"
+    with scenarios {
+  with_tool(() => {
+    expect run_command("log --flip A:2:fuel:3 --outage A:0-20 --outage C:7").stdout.contains(
+      "delta_v=0 last_burn=0\n"
+        + "  first difference since the start: command 2 (load 950000), field fuel\n"
+        + "    A=950008 B=950000\n"
+        + "    C's history didn't reach this search, and might differ earlier\n"
+        + "  A was outvoted, and restored\n"
+    )
   })
 }
 

@@ -5,6 +5,8 @@
 // releases that plan and continues from it, so all replicas start each interval from one state.
 // If it sees two votes differ, it shares its history of the interval, for every replica to search.
 // It does so too when it gets a peer's history, since it may never hear the vote that differed.
+// Once it has all three votes, and they aren't all the same, it passes each peer's on to the other,
+// which may be waiting for a replica that it can't reach.
 import ./ballot { ReplicaId }
 import ./checkpoint { Checkpoint }
 import ./history { Histories }
@@ -18,7 +20,7 @@ pub type Interval = Int where it >= 1
 // Checkpoints are numbered from 0. All replicas have the same log and interval, so a number stands
 // for the same log position on each.
 pub data Message { checkpoint: Size, content: Content }
-pub type Content = vote(State) | history(List<State>)
+pub type Content = vote(State) | history(List<State>) | passed_on_vote(voter: ReplicaId, State)
 
 pub type Status = running | waiting | halted | finished
 
@@ -73,6 +75,11 @@ pub type Replica {
   // It shares a history only once it knows of a search.
   claim every number, checkpoint in @checkpoints {
     if checkpoint.has_shared_history { @owes_history(number) }
+  }
+
+  // It passes votes on only once they're due.
+  claim every number, checkpoint in @checkpoints {
+    if checkpoint.has_passed_on_votes { @owes_peers_votes(number) }
   }
 
   // A released plan is never changed or taken back.
@@ -148,7 +155,7 @@ pub fn Replica.step(edit self, memory: fn(Size, State) -> State) -> List<Message
     }
   }
 
-  // What it sends is its own work, and it keeps nothing back.
+  // It makes up nothing that it sends, and keeps nothing back.
   claim every message in result { @stands_by(message) }
   claim @has_sent_what_is_due(old self, result)
 
@@ -177,6 +184,7 @@ pub fn Replica.step(edit self, memory: fn(Size, State) -> State) -> List<Message
   @checkpoints[number].ballot.cast(@id, vote)
   @release_if_agreed()
   var messages: List<Message> = [Message { checkpoint: number, content: :vote(vote) }]
+  messages.append(@pass_on_votes_if_needed(number))
   messages.append(@share_history_if_needed(number))
   messages
 }
@@ -198,21 +206,20 @@ pub fn Replica.receive(edit self, sender: ReplicaId, take message: Message) -> L
   // No message changes what it computed.
   claim every number in 0..@checkpoints.size { @computed(number) == (old self).computed(number) }
 
-  // A vote counts only for its sender, and only at the checkpoint that it names.
+  // A vote counts once, for the peer that cast it, and only at the checkpoint that it names.
   claim @checkpoints.size == (old @checkpoints).size
   claim every number, checkpoint in old @checkpoints {
     every voter: ReplicaId {
       if @checkpoints[number].ballot.vote(voter) != checkpoint.ballot.vote(voter) {
-        voter == sender
+        voter != @id
           and checkpoint.ballot.vote(voter) is none
           and (old message).checkpoint == number
-          and (old message).content is :vote(state)
-          and @checkpoints[number].ballot.vote(voter) == state
+          and @checkpoints[number].ballot.vote(voter) == (old message).vote_of(voter, sender)
       }
     }
   }
 
-  // The same goes for a history.
+  // The same goes for a history, which is always its sender's.
   claim every number, checkpoint in old @checkpoints {
     every owner: ReplicaId {
       if @checkpoints[number].histories.get(owner) != checkpoint.histories.get(owner) {
@@ -231,6 +238,7 @@ pub fn Replica.receive(edit self, sender: ReplicaId, take message: Message) -> L
       :vote(_) => checkpoint.ballot.vote(sender) is not none
       :history(states) => checkpoint.histories.has(sender)
         or states.size != checkpoint.histories.end - checkpoint.histories.start
+      :passed_on_vote(voter, _) => voter == @id or checkpoint.ballot.vote(voter) is not none
     }
   }
 
@@ -242,10 +250,33 @@ pub fn Replica.receive(edit self, sender: ReplicaId, take message: Message) -> L
   match take message.content {
     :vote(state) => @checkpoints[number].ballot.cast(sender, state)
     :history(states) => @checkpoints[number].histories.add(sender, states)
+
+    // Its own vote comes back too, since every message goes to both peers.
+    :passed_on_vote(voter, state) => if voter != @id {
+      @checkpoints[number].ballot.cast(voter, state)
+    }
   }
 
   @release_if_agreed()
-  @share_history_if_needed(number)
+  var replies = @pass_on_votes_if_needed(number)
+  replies.append(@share_history_if_needed(number))
+  replies
+}
+
+// A peer needs the third's vote only if its own differs from this replica's, and its own is sure to
+// arrive while they're in touch. So waiting for all three strands nobody, and a run in which all
+// votes match sends nothing more.
+fn Replica.pass_on_votes_if_needed(edit self, number: Size) -> List<Message> {
+  edit checkpoint = @checkpoints[number]
+  ballot = checkpoint.ballot
+  is_due = ballot.vote_count() == 3 and ballot.has_mismatch()
+  if checkpoint.has_passed_on_votes or not is_due { return [] }
+  checkpoint.has_passed_on_votes = true
+  (one, other) = @id.peers()
+  [one, other].map(voter => {
+    state = ballot.vote(voter) else panic("all three have voted")
+    Message { checkpoint: number, content: :passed_on_vote(voter, state) }
+  })
 }
 
 // A late vote can show a mismatch long after a plan's release, so histories are kept.
@@ -310,12 +341,23 @@ pub spec fn Replica.input_to(self, number: Int, done: Int) -> State {
   @computed(number).get(done - 1) else @released.get(number - 1) else State {}
 }
 
-// Whether the message holds this replica's own vote or history, for the checkpoint that it names.
+// The vote that a message from `sender` holds for `voter`, if any.
+pub spec fn Message.vote_of(self, voter: ReplicaId, sender: ReplicaId) -> State? {
+  match @content {
+    :vote(state) if voter == sender => state
+    :passed_on_vote(named, state) if voter == named => state
+    else => none
+  }
+}
+
+// Whether the message holds this replica's own vote or history, or a peer's vote just as it was
+// heard, for the checkpoint that it names.
 pub spec fn Replica.stands_by(self, message: Message) -> Bool {
   checkpoint = @checkpoints.get(message.checkpoint) else return false
   match message.content {
     :vote(state) => checkpoint.ballot.vote(@id) == state
     :history(states) => checkpoint.histories.get(@id) == states
+    :passed_on_vote(voter, state) => voter != @id and checkpoint.ballot.vote(voter) == state
   }
 }
 
@@ -325,13 +367,29 @@ pub spec fn Replica.has_sent_what_is_due(self, before: Replica, sent: [Message])
     has_vote = sent.any(message => message.checkpoint == number and message.content is :vote(_))
     has_history =
       sent.any(message => message.checkpoint == number and message.content is :history(_))
+    has_peers_votes = every peer: ReplicaId {
+      peer == @id or sent.any(message => {
+        message.checkpoint == number
+          and message.content is :passed_on_vote(voter, _)
+          and voter == peer
+      })
+    }
+
     (has_vote or before.has_voted(number) or not @has_voted(number))
       and (has_history or before.owes_history(number) or not @owes_history(number))
+      and (has_peers_votes or before.owes_peers_votes(number) or not @owes_peers_votes(number))
   }
 }
 
 pub spec fn Replica.has_voted(self, number: Int) -> Bool {
   @checkpoints.get(number)?.ballot.vote(@id) is not none
+}
+
+// Whether it has all three votes at a checkpoint, and two of them differ.
+spec fn Replica.owes_peers_votes(self, number: Int) -> Bool {
+  @checkpoints.get(number)?.ballot is some(ballot)
+    and ballot.has_mismatch()
+    and every voter: ReplicaId { ballot.vote(voter) is not none }
 }
 
 // Whether it has voted at a checkpoint, and knows of a search there: it has seen two votes differ,

@@ -7,6 +7,10 @@ fn fuel(grams: Int) -> State { State { fuel: grams } }
 
 fn vote(checkpoint: Size, state: State) -> Message { Message { checkpoint, content: :vote(state) } }
 
+fn passed_on(checkpoint: Size, voter: ReplicaId, state: State) -> Message {
+  Message { checkpoint, content: :passed_on_vote(voter, state) }
+}
+
 fn history_of(checkpoint: Size, levels: [Int]) -> Message {
   Message { checkpoint, content: :history(levels.map(grams => fuel(grams))) }
 }
@@ -102,6 +106,42 @@ test "a replica that's behind checks its own work against votes that came early"
   expect c.was_restored_at(1) and not c.was_restored_at(0) and not c.was_restored_at(2)
 }
 
+test "a vote that's passed on restores a replica, once it has cast its own" {
+  var a = replica_named(:a)
+  for message in [vote(0, fuel(20)), passed_on(0, :c, fuel(20))] { _ = a.receive(:b, message) }
+  expect a.released.is_empty()
+
+  expect run(edit a, error: 1)[0] == vote(0, fuel(22))
+  expect a.released == [fuel(20)] and a.state == fuel(20) and a.was_restored_at(0)
+}
+
+test "a vote counts once, for its voter at its checkpoint, by whichever ways it arrives" {
+  var a = replica_named(:a)
+  _ = run(edit a, error: 1)
+  ways = [(ReplicaId.b, passed_on(0, :c, fuel(20))), (ReplicaId.c, vote(0, fuel(20)))]
+  for _ in 0..3 {
+    (sender, message) = ways[each(0, 1)]
+    _ = a.receive(sender, message)
+  }
+
+  _ = a.receive(:c, passed_on(1, :b, fuel(20)))
+  ballot = a.checkpoints[0].ballot
+  expect ballot.vote(:c) == fuel(20) and ballot.vote(:b) is none and a.released.is_empty()
+}
+
+test "a peer can't cast a replica's own vote for it" {
+  var a = replica_named(:a)
+  for message in [vote(0, fuel(99)), passed_on(0, :a, fuel(99))] { _ = a.receive(:b, message) }
+  expect a.released.is_empty() and run(edit a)[0] == vote(0, fuel(20))
+  expect a.status() == :waiting
+}
+
+test "a replica passes no vote on while all three match" {
+  var a = replica_named(:a)
+  _ = run(edit a)
+  for peer in [ReplicaId.b, :c] { expect a.receive(peer, vote(0, fuel(20))).is_empty() }
+}
+
 test "a three-way disagreement halts a replica for good" {
   var a = replica_named(:a)
   _ = run(edit a)
@@ -114,14 +154,15 @@ test "a three-way disagreement halts a replica for good" {
   expect a.status() == :halted and a.released.is_empty() and not a.was_restored_at(0)
 }
 
-test "a replica shares its history once, when it sees a mismatch" {
+test "a replica shares its peers' votes and its history once, when the third vote differs" {
   var a = replica_named(:a)
   _ = run(edit a)
   expect a.receive(:b, vote(0, fuel(20))).is_empty()
 
   // It has moved on by the time that the third vote comes.
   _ = run(edit a)
-  expect a.receive(:c, vote(0, fuel(22))) == [history_of(0, [10, 20])]
+  expect a.receive(:c, vote(0, fuel(22)))
+    == [passed_on(0, :b, fuel(20)), passed_on(0, :c, fuel(22)), history_of(0, [10, 20])]
   expect a.receive(:c, vote(0, fuel(22))).is_empty()
 }
 
@@ -137,7 +178,12 @@ test "a replica that saw no mismatch answers a peer's history with its own, once
 test "an outvoted replica shares the history that it had before it was restored" {
   var b = replica_named(:b)
   for peer in [ReplicaId.a, :c] { _ = b.receive(peer, vote(0, fuel(20))) }
-  expect run(edit b, error: 1) == [vote(0, fuel(22)), history_of(0, [11, 22])]
+  expect run(edit b, error: 1) == [
+    vote(0, fuel(22)),
+    passed_on(0, :a, fuel(20)),
+    passed_on(0, :c, fuel(20)),
+    history_of(0, [11, 22]),
+  ]
 }
 
 test "a history counts only for its sender, at the checkpoint that it names" {

@@ -296,18 +296,19 @@ pub fn stepping_is_consistent(
   proof_only(after.keeps_consistent(before, peer, sent))
 }
 
+// A vote that's passed on is true because its sender heard it truly.
 pub fn receiving_is_consistent(
   before: Replica,
   peer: Replica,
-  sender: ReplicaId,
+  sender: Replica,
   message: Message,
   sent: Message,
 ) -> ProofOnly<Bool> {
-  proved require sender != peer.id or peer.stands_by(message)
+  proved require sender.stands_by(message), sender.has_heard_truly(peer)
   claim result
 
   var after = copy before
-  _ = after.receive(sender, message)
+  _ = after.receive(sender.id, message)
   proof_only(after.keeps_consistent(before, peer, sent))
 }
 

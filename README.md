@@ -68,6 +68,7 @@ The rules that a replica follows are in src/replica.stet, which has no clock or 
 - Two different replicas computed each released plan at its log position, and no two replicas release different plans there. Missing votes can delay a verdict, but not change it.
 - If at most one machine has errors in each interval, every released plan is the fault-free one, no healthy machine is blamed, and there's no halt. A machine has no errors in an interval if its memory kept each result there unchanged.
 - If all three results differ, no replica releases that plan or a later one, or blames anyone there.
+- Once two replicas have received all the votes that they have to send each other, neither is waiting or halted at a checkpoint that the other has passed. That those votes do arrive is only tested.
 - A replica that has seen a mismatch and has all three histories names the first command after which the three really differed. With only two, the missing one might differ earlier, and the report says so.
 
 **The findings that go to the report**

@@ -84,6 +84,56 @@ pub proof fn a_split_stops_every_replica(trio: Trio, id: ReplicaId, number: Size
   votes_are_results(trio, id, number)
 }
 
+// Rule 7: once two replicas have heard the votes that they owe each other, if one has passed a
+// checkpoint, the other has passed it too or is still running commands. `step` and `receive` claim
+// that they send those votes, ignore none, and never leave a replica holding a plan.
+pub proof fn no_replica_is_left_behind(trio: Trio, ahead_id: ReplicaId, behind_id: ReplicaId) {
+  spec ahead = trio.at(ahead_id)
+  spec behind = trio.at(behind_id)
+
+  require trio.is_consistent(), not behind.is_holding_a_plan()
+  require ahead.has_votes_owed_by(behind), behind.has_votes_owed_by(ahead)
+
+  claim behind.released.size >= ahead.released.size or behind.status() == :running
+
+  same_schedule(trio, ahead_id, 0)
+  same_schedule(trio, behind_id, 0)
+  number = behind.released.size
+  if number < ahead.released.size and behind.has_voted(number) {
+    votes_are_results(trio, ahead_id, number)
+    votes_are_results(trio, behind_id, number)
+    prove ahead.id == ahead_id and behind.id == behind_id
+    plan = ahead.released[number]
+    full = ahead.checkpoints[number].ballot
+    heard = behind.checkpoints[number].ballot
+    prove full.support(plan) >= 2
+    prove full.vote(ahead_id) is not none and heard.vote(behind_id) is not none
+    prove full.vote(behind_id) is not none
+    prove heard.vote(ahead_id) is not none
+    prove full.vote(behind_id) == heard.vote(behind_id)
+      and full.vote(ahead_id) == heard.vote(ahead_id)
+
+    // Either their own two votes match, or the plan took the third's, which was passed on.
+    if full.vote(ahead_id) != full.vote(behind_id) {
+      prove ahead.owes_peers_votes(number)
+      prove every voter: ReplicaId { heard.vote(voter) == full.vote(voter) }
+    }
+
+    prove heard.support(plan) >= 2
+    prove behind.is_holding_a_plan()
+  }
+}
+
+// Whether it has a vote from each voter that the peer has had to send one for.
+spec fn Replica.has_votes_owed_by(self, peer: Replica) -> Bool {
+  every number, heard in @checkpoints {
+    (heard.ballot.vote(peer.id) is not none or not peer.has_voted(number))
+      and if peer.owes_peers_votes(number) {
+        every voter: ReplicaId { voter == @id or heard.ballot.vote(voter) is not none }
+      }
+  }
+}
+
 // Rule 3: a replica that has seen a mismatch, and holds all three histories, names the first
 // command of the interval after which the three replicas' states weren't all the same.
 pub proof fn a_full_diagnosis_is_the_earliest(trio: Trio, id: ReplicaId, number: Size) {

@@ -1,12 +1,7 @@
 # Notes
 
 ## Open questions
-- **Should a replica that had to refuse a command still vote?** It does, though the log was checked, so the refusal shows that it's damaged. Two replicas with different errors can both skip a burn, have the errors overwritten, and outvote the healthy one. Withholding their votes would stall release instead.
-- **Is the burn formula close enough?** The spec gives none. This one errs high, by 5% when the change in speed equals the exhaust speed, and refuses any burn of twice that speed. So it rejects some logs that could be flown, such as `mass 1000`, `load 9000`, `engine 1000`, `burn 1700`. A longer series would be closer, and would change the plans.
-- **Can errors strike anything but the working state?** They're taken not to. Nothing would catch a flipped bit in a saved history, which could make the diagnosis name the wrong command. Guarding against that would take a checksum on each saved state.
-- **Two replicas in the same wrong state.** They match on every field, so the spec's rule releases their plan and outvotes the healthy one. No vote can tell. The replicas follow the rule, and the command, which knows the fault-free answer, marks each plan that's wrong.
-- **The earliest difference may not be the outvoted replica's.** Another replica may have had an error that a later command overwrote. The spec asks for the earliest differing command, so that one is named. The first command and field in which the outvoted replica was the odd one out are named as well.
-- **Is a halt final?** It's taken to be: after a three-way disagreement no later plan is released either, since there's no agreed state to go on from.
+None.
 
 ## Rules that must always hold
 1. No plan is released unless two different replicas got it, field for field, at the same log position.
@@ -18,10 +13,13 @@
 7. Of two replicas that can reach each other, neither is left waiting for good at a checkpoint that the other has passed. It passes that checkpoint too, with exactly the same plan, once it has run the commands and cast its own vote.
 
 ## Other rules
-- Memory errors strike only a replica's working state, just after a command. The log, saved histories and votes are taken to be safe, and replicas don't lie or crash.
+- Memory errors strike only a replica's working state, just after a command. The log, saved histories and votes are taken to be safe, and nothing checks them. That includes a vote that's being passed on. Replicas don't lie or crash.
+- Two replicas in the same wrong state win the vote, and outvote the healthy one. The command, which knows the fault-free answer, marks each wrong plan, warns at the end, and exits with 3.
+- A three-way halt is final: no later plan is released either.
 - The end of the log is always a checkpoint.
 - A checkpoint where two replicas matched counts as a matching one, since the third is restored to it before it goes on.
 - An error that's overwritten before the next checkpoint causes no mismatch, and so no diagnosis.
+- The earliest difference is named, whoever's it is, even if a later command overwrote it. The first command and field in which the outvoted replica was the odd one out are named as well.
 - Of several fields that differ at one command, the first in a plan's printed order is named.
 - A replica is restored as soon as it learns that it was outvoted, without waiting for the search.
 - A replica that's cut off is never blamed for its silence. When it's back, it runs the commands that it missed and is checked like the others.
@@ -30,6 +28,7 @@
 - Histories aren't passed on, and a diagnosis that lacks one says so.
 - Two replicas that differ wait for the third. If neither ever gets its vote, release stalls, and the diagnosis covers just the two and says so.
 - If the replicas heard different things, the report shows the votes that one of them heard: one that released the plan if any did, and of those the one that heard most. If another compared a vote that this one lacks, it says whether those two matched, but it never pools votes into a verdict. It shows the diagnosis that rests on the most histories, and of those the earliest by command and then by field.
-- A log is rejected if it's empty, or if a healthy planner can't carry it out. A replica whose damaged state makes a command impossible keeps its state for that command.
+- A log is rejected if it's empty, or if a healthy planner can't carry it out. A replica whose damaged state makes a command impossible keeps its state for that command, and still votes. So two damaged replicas can both skip a burn and outvote the healthy one.
+- A burn takes 2x / (2 + x) of the whole mass, where x is the change in speed over the exhaust speed. That's 1.7% high at half the exhaust speed and 5.5% at the whole of it, so some large burns that could be flown are rejected. Smaller burns with the same total come closer.
 - A frame that isn't acknowledged is repeated after the slowest round trip, or after a tick for each 256 bytes in it if that's longer.
 - A replica runs one command a tick. A run ends when nothing more can happen, so it waits out every outage that has an end.

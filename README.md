@@ -46,6 +46,11 @@ Each line has one command, with a whole number from 0 to 10^15. `#` starts a com
 
 A burn's fuel comes from a whole-number approximation of the rocket equation that errs on the high side, by at most 0.1% and a gram for a burn of up to a tenth of the exhaust speed, and by more for larger ones.
 
+## Limits
+- A replica that had to refuse a command still votes. So two damaged replicas can both skip a burn and outvote the healthy one, even if their errors were different. The report marks the wrong plans, and the exit code is 3.
+- The burn formula is 1.7% high at half the exhaust speed and 5.5% at the whole of it, so it rejects some large burns that could be flown, such as `burn 1700` after `mass 1000`, `load 9000` and `engine 1000`. Smaller burns with the same total come closer.
+- Errors strike only the working state. Nothing checks a saved history or vote, including a vote that a replica passes on.
+
 ## The code
 The rules that a replica follows are in src/replica.stet, which has no clock or network, with the vote in ballot.stet and the search in history.stet. link.stet checksums and repeats messages. simulation.stet runs three replicas over network.stet and memory.stet, which inject the faults. The proofs about all three replicas together are in src/proofs/agreement.stet, and the tests' model of a whole run is src/model.tests.
 
@@ -81,7 +86,7 @@ The proofs stop at a replica's `step` and `receive`, and at those findings. They
 - That runs make progress: every replica reaches the full diagnosis once the network recovers, and with the third cut off for good, the other two release the same plans, stall only where they differ and neither has the third's vote, and get each other's history after a mismatch.
 - For both of those, whole runs with random faults are compared with an independent model of every command and field, with no replica, one or two cut off for good.
 - That no vote is passed on in a run where no two differ.
-- That a small burn is at most 0.1% and a gram too high.
+- That a small burn is at most 0.1% and a gram too high, and the figures for large burns under Limits.
 - Injecting faults, reading the log and the options, the report's words, the exit code, and the warning about a wrong plan.
 - A log of a million commands. It takes a few seconds, and from 0.3 to 1.6 GB, since every history is kept.
 

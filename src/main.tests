@@ -238,6 +238,31 @@ test "different errors that make two replicas skip a burn aren't called the same
   })
 }
 
+test "two replicas that had to refuse a burn still vote, and outvote the healthy one"
+    with scenarios {
+  with_tool(() => {
+    result = run_command("log --interval 5 --flip A:8:exhaust_speed:63 --flip B:8:exhaust_speed:21")
+    expect result.exit_code == 3 and result.stdout.contains("C was outvoted, and restored\n")
+    checkpoints = result.stdout.split_text("Checkpoint at command ").list()
+    expect checkpoints
+        .filter(lines => lines.contains("this plan is wrong"))
+        .map(lines => lines.cut(':').0)
+      == ["10", "12"]
+  })
+}
+
+test "a burn that the formula overstates is rejected, but its two halves aren't" with scenarios {
+  with_tool(() => {
+    craft = "mass 1000\nload 9000\nengine 1000\n"
+    expect run_command("", input: "{craft}burn 1700\n") == CommandResult {
+      exit_code: 2,
+      stderr: "drift: line 4: the burn needs more fuel than is left\n",
+    }
+
+    expect run_command("", input: "{craft}burn 850\nburn 850\n").exit_code == 0
+  })
+}
+
 test "the seed decides the random faults" with scenarios {
   with_tool(() => {
     faults = "log --random-flips 2 --interval 12 --loss 30 --duplication 30 --damage 30 --delay 9"

@@ -55,6 +55,18 @@ test "a large burn takes at least what the rocket equation needs" {
   expect after(tanker, :burn, 1_997) fails :too_little_fuel
 }
 
+test "a large burn is as high as README.md says, and smaller ones with its total come closer" {
+  tanker = State { dry_mass: 1_000, fuel: 999_000, exhaust_speed: 1_000 }
+  (speed_change, percent_high) = each((500, "1.7"), (1_000, "5.5"))
+  exact = 1_000_000.0 * (1.0 - (-F64(speed_change) / 1_000.0).exp())
+  at_once = after(tanker, :burn, speed_change).last_burn
+  expect (100.0 * (F64(at_once) / exact - 1.0)).to_fixed(1) == percent_high
+
+  half = speed_change / 2
+  in_halves = tanker.fuel - after(after(tanker, :burn, half), :burn, half).fuel
+  expect exact <= F64(in_halves) and in_halves < at_once
+}
+
 test "the largest masses and speeds don't overflow" {
   most = Int.max_value()
   giant = State { dry_mass: most, fuel: most, exhaust_speed: 4 * max_amount }

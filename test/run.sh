@@ -46,6 +46,12 @@ expect_text out '100,000 of 100,000 plans released'
 expect_exit 0 timeout 60 "$PROGRAM" long --flip B:7:fuel:3 --interval 500000 --outage B:500002
 expect_text out '2 of 2 plans released'
 
+# C is lost just after it votes, and before A is back, so A gets that vote only from B.
+expect_exit 0 timeout 60 "$PROGRAM" long --flip A:2:fuel:3 --interval 500000 \
+  --outage A:0-600000 --outage C:500002
+expect_text out 'A was outvoted, and restored'
+expect_text out '2 of 2 plans released'
+
 expect_exit 2 "$PROGRAM" missing
 expect_text err 'no such file or folder'
 

@@ -119,7 +119,6 @@ pub proof fn no_replica_is_left_behind(trio: Trio, ahead_id: ReplicaId, behind_i
       prove every voter: ReplicaId { heard.vote(voter) == full.vote(voter) }
     }
 
-    prove heard.support(plan) >= 2
     prove behind.is_holding_a_plan()
   }
 }

@@ -23,6 +23,8 @@ Some others to try (`--help` lists every option):
     tmp/main examples/transfer.txt --flip A:9:fuel:3 --outage C:0
     # C is lost before A is back, so B passes C's vote on, and A is restored.
     tmp/main examples/transfer.txt --flip A:2:fuel:3 --outage A:0-20 --outage C:7
+    # Bit 3 of B's fuel is forced to 1 after command 2 and every later one, even once B is restored.
+    tmp/main examples/transfer.txt --stuck B:2:fuel:3:1
     # Random faults, which the seed repeats.
     tmp/main examples/transfer.txt --random-flips 3 --damage 20 --duplication 10 --outage C:0-100 --seed 1
 

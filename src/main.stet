@@ -3,7 +3,7 @@ import io
 import random
 import system
 import ./command_log
-import ./memory { Flip }
+import ./memory { Flip, StuckBit }
 import ./network { Conditions, Delay, Outage, Percent }
 import ./planner { Command }
 import ./replica { Interval }
@@ -16,6 +16,7 @@ data Options {
   interval: Interval = 4,  // hold a checkpoint after every N commands
   flips: List<Flip>,  // flip a bit of clock, dry_mass, fuel, exhaust_speed, delta_v or last_burn
   random_flips: u16 = 0,  // flip N more bits, chosen at random
+  stuck_bits: List<StuckBit>,  // force a bit to 0 or 1, from a command on
   loss: Percent = 0,  // the chance that a frame is lost
   duplication: Percent = 0,  // the chance that a frame arrives twice
   damage: Percent = 0,  // the chance that a bit of a frame flips
@@ -27,11 +28,29 @@ data Options {
 Options is cli.Cli {
   log as "LOG",
   flips as "--flip REPLICA:COMMAND:FIELD:BIT",
+  stuck_bits as "--stuck REPLICA:COMMAND:FIELD:BIT:VALUE",
   loss as "--loss PERCENT",
   duplication as "--duplication PERCENT",
   damage as "--damage PERCENT",
   delay as "--delay TICKS",
   outages as "--outage REPLICA:START[-END]"
+}
+
+// Says what's wrong with the first memory error that can't be injected, if there is one.
+fn Options.bad_injection(self, log_size: Size) -> Text? {
+  numbering = "the log's commands are numbered 1 to {log_size}"
+  for flip in @flips {
+    if not (1 <= flip.position <= log_size) { return "--flip {flip}: {numbering}" }
+  }
+
+  for index, stuck in @stuck_bits {
+    if not (1 <= stuck.position <= log_size) { return "--stuck {stuck}: {numbering}" }
+    if @stuck_bits[..index].first_where(other => other.is_same_bit(stuck)) is some(earlier) {
+      return "--stuck {stuck}: that bit is already stuck, by --stuck {earlier}"
+    }
+  }
+
+  none
 }
 
 fn Options.scenario(self, take log: List<Command>) -> Scenario {
@@ -46,7 +65,7 @@ fn Options.scenario(self, take log: List<Command>) -> Scenario {
     outages: @outages,
   }
 
-  Scenario { log, interval: @interval, flips, conditions, seed: @seed }
+  Scenario { log, interval: @interval, flips, stuck_bits: @stuck_bits, conditions, seed: @seed }
 }
 
 fn read_text(file: cli.File?) -> Text { io.reader_or_stdin(file?.path()).read_all().utf8_lossy() }
@@ -63,9 +82,7 @@ fn main() -> u8 {
   options = cli.read<Options>("drift") catch e { return cli.report(e) }
   text = read_text(options.log) catch e { return reject("{e}") }
   commands = command_log.parse(text) catch e { return reject(e.message()) }
-  if options.flips.first_where(flip => not (1 <= flip.position <= commands.size)) is some(flip) {
-    return reject("--flip {flip}: the log's commands are numbered 1 to {commands.size}")
-  }
+  if options.bad_injection(commands.size) is some(message) { return reject(message) }
 
   scenario = options.scenario(commands)
   summary = report.of(simulation.run(scenario), scenario.log)

@@ -293,6 +293,16 @@ test "a fault that makes no sense is rejected" with scenarios {
     "--flip B:0:fuel:1",
     "--flip B:13:fuel:1",
     "--flip B:6:oil:1",
+    "--stuck B:0:fuel:1:1",
+    "--stuck B:13:fuel:1:1",
+    "--stuck D:6:fuel:1:1",
+    "--stuck B:6:oil:1:1",
+    "--stuck B:6:fuel:64:1",
+    "--stuck B:6:fuel:1:2",
+    "--stuck B:6:fuel:1",
+    "--stuck B:6:fuel:1:1:1",
+    "--stuck B:2:fuel:3:1 --stuck B:6:fuel:3:0",
+    "--stuck B:2:fuel:3:1 --stuck A:2:fuel:3:1 --stuck b:2:fuel:3:1",
     "--outage C:4-2",
     "--loss 101",
     "--delay 0",
@@ -303,5 +313,44 @@ test "a fault that makes no sense is rejected" with scenarios {
     result = run_command("log {options}")
     expect result.exit_code == 2 and result.stdout == ""
     expect result.stderr.starts_with("drift: {options.cut(' ').0} ")
+  })
+}
+
+const stuck_fuel = """
+  Injected: bit 3 of B's fuel stuck at 1 from command 2
+  Injected: bit 0 of A's last_burn after command 9 (149794 became 149795)
+
+  Checkpoint at command 4: released, A and C match
+    plan: clock=18900 dry_mass=1200000 fuel=950000 exhaust_speed=3100000 delta_v=0 last_burn=0
+    first difference since the start: command 2 (load 950000), field fuel
+      A=950000 B=950008 C=950000
+    B was outvoted, and restored
+  Checkpoint at command 8: released, A, B and C match
+    plan: clock=129900 dry_mass=1200000 fuel=282047 exhaust_speed=3100000 delta_v=1150000 last_burn=288541
+  Checkpoint at command 12: released, A, B and C match
+    plan: clock=172900 dry_mass=1200000 fuel=125005 exhaust_speed=2200000 delta_v=1492000 last_burn=7248
+
+  Network: 48 frames in 14 ticks; 0 lost, 0 duplicated, 0 damaged, 0 cut off
+  Result: 3 of 3 plans released
+  """
+
+test "a stuck bit is listed before the flips, and traced like one" with scenarios {
+  with_tool(() => {
+    expect run_command("log --flip A:9:last_burn:0 --stuck B:2:fuel:3:1")
+      == CommandResult { stdout: "{stuck_fuel}\n" }
+  })
+}
+
+test "stuck bits are listed in the order given, even if the run halts before them" with scenarios {
+  with_tool(() => {
+    faults = "--stuck C:12:fuel:3:0 --stuck B:2:fuel:3:1 --stuck B:1:fuel:0:0 --stuck C:1:clock:3:1"
+    expect run_command("log {faults}").stdout.lines()[..6] == [
+      "Injected: bit 3 of C's fuel stuck at 0 from command 12",
+      "Injected: bit 3 of B's fuel stuck at 1 from command 2",
+      "Injected: bit 0 of B's fuel stuck at 0 from command 1",
+      "Injected: bit 3 of C's clock stuck at 1 from command 1",
+      "",
+      "Checkpoint at command 4: HALTED, all three replicas differ, so none is blamed",
+    ]
   })
 }

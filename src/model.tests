@@ -2,7 +2,7 @@
 // messages, and calls none of the program's code.
 import random
 import ./ballot { ReplicaId }
-import ./memory { Flip }
+import ./memory { Flip, StuckBit }
 import ./network { Conditions, Outage }
 import ./planner { Action, Command, Field, State }
 import ./simulation { Scenario }
@@ -15,6 +15,14 @@ pub type Row = [Int; 6]
 pub fn row_of(state: State) -> Row {
   [state.clock, state.dry_mass, state.fuel, state.exhaust_speed, state.delta_v, state.last_burn]
 }
+
+fn column_of(field: Field) -> Int { fields.find(field) else panic("the model lacks a field") }
+
+fn mask_of(bit: Int) -> Int {
+  if bit == 63 { Int.min_value() } else { 1 << bit }
+}
+
+fn bit_of(number: Int, bit: Int) -> Int { Int((number & mask_of(bit)) != 0) }
 
 // Returns none if the command is refused.
 fn after(row: Row, command: Command) -> Row? {
@@ -102,12 +110,12 @@ pub fn rounds(scenario: Scenario) -> List<Round> {
     round.fault_free = after(round.fault_free, command) else panic("the log can't be flown")
     for edit state in states { state = after(state, command) else state }
     for flip in scenario.flips.filter(flip => flip.position == round.position) {
-      column = fields.find(flip.field) else panic("the model lacks a field")
-      states[Int(flip.replica)][column] ^= if flip.bit == 63 {
-        Int.min_value()
-      } else {
-        1 << flip.bit
-      }
+      states[Int(flip.replica)][column_of(flip.field)] ^= mask_of(flip.bit)
+    }
+
+    for stuck in scenario.stuck_bits.filter(stuck => stuck.position <= round.position) {
+      edit number = states[Int(stuck.replica)][column_of(stuck.field)]
+      if bit_of(number, stuck.bit) != stuck.value { number ^= mask_of(stuck.bit) }
     }
 
     for who, state in states { round.histories[who].push(state) }
@@ -126,13 +134,13 @@ pub fn rounds(scenario: Scenario) -> List<Round> {
 pub fn random_scenario(edit rng: random.Rng) -> Scenario {
   is_tiny = rng.chance(0.5)
   log = if is_tiny { tiny_log(edit rng) } else { flight_log(edit rng) }
-  flips = List.filled_by(rng.below(7), _ => Flip {
-    replica: ReplicaId.all[rng.below(3)],
-    position: rng.between(1, log.size),
-    field: if is_tiny { [Field.dry_mass, :fuel][rng.below(2)] } else { fields[rng.below(6)] },
-    // The sign bit makes a replica refuse burns.
-    bit: if is_tiny { rng.below(2) } else if rng.chance(0.3) { 63 } else { rng.below(63) },
-  })
+  flips = List.filled_by(rng.below(7), _ => random_flip(edit rng, log.size, is_tiny))
+  var stuck_bits = List<StuckBit>()
+  while rng.chance(0.35) {
+    Flip { replica, position, field, bit } = random_flip(edit rng, log.size, is_tiny)
+    stuck_bits.retain(other => (other.replica, other.field, other.bit) != (replica, field, bit))
+    stuck_bits.push(StuckBit { replica, position, field, bit, value: rng.below(2) })
+  }
 
   outages = List.filled_by(rng.below(3), _ => {
     start = u32(rng.below(60))
@@ -147,7 +155,24 @@ pub fn random_scenario(edit rng: random.Rng) -> Scenario {
     outages,
   }
 
-  Scenario { log, interval: rng.between(1, 6), flips, conditions, seed: rng.below(1_000_000) }
+  Scenario {
+    log,
+    interval: rng.between(1, 6),
+    flips,
+    stuck_bits,
+    conditions,
+    seed: rng.below(1_000_000),
+  }
+}
+
+fn random_flip(edit rng: random.Rng, log_size: Size, is_tiny: Bool) -> Flip {
+  Flip {
+    replica: ReplicaId.all[rng.below(3)],
+    position: rng.between(1, log_size),
+    field: if is_tiny { [Field.dry_mass, :fuel][rng.below(2)] } else { fields[rng.below(6)] },
+    // The sign bit makes a replica refuse burns.
+    bit: if is_tiny { rng.below(2) } else if rng.chance(0.3) { 63 } else { rng.below(63) },
+  }
 }
 
 // Cuts a replica off for good. Most runs are short, so half of the cuts come early.

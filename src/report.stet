@@ -3,7 +3,7 @@ import ./ballot { Ballot, ReplicaId }
 import ./checkpoint { Diagnosis }
 import ./findings { Finding }
 import ./history { Difference }
-import ./memory { Strike }
+import ./memory { Strike, StuckBit }
 import ./planner { Command, Field, State }
 import ./simulation { Run }
 
@@ -15,8 +15,9 @@ pub fn of(run: Run, log: [Command]) -> Report {
   found = findings.collect(run.replicas)
   wrong = Set.of(findings.wrong_plans(found, log))
   var text = ""
+  for stuck in run.stuck_bits { text.add(stuck_line(stuck)) }
   for strike in run.strikes { text.add(strike_line(strike)) }
-  if not run.strikes.is_empty() { text.add("\n") }
+  if not text.is_empty() { text.add("\n") }
   for finding in found {
     text.add(checkpoint_lines(finding, log, is_wrong: wrong.has(finding.position)))
   }
@@ -42,6 +43,11 @@ pub fn of(run: Run, log: [Command]) -> Report {
     text,
     outcome: if found[released].ballot.verdict() == :split { :halted } else { :stalled },
   }
+}
+
+fn stuck_line(stuck: StuckBit) -> Text {
+  "Injected: bit {stuck.bit} of {stuck.replica.label}'s {stuck.field.name} stuck at {stuck.value} "
+    + "from command {stuck.position}\n"
 }
 
 fn strike_line(strike: Strike) -> Text {

@@ -3,7 +3,7 @@
 import random
 import ./ballot { ReplicaId }
 import ./link { Link }
-import ./memory { Flip, Memory, Strike }
+import ./memory { Flip, Memory, Strike, StuckBit }
 import ./network { Conditions, Network, Traffic }
 import ./planner { Command }
 import ./replica { Interval, Message, Replica }
@@ -12,12 +12,19 @@ pub data Scenario {
   log: List<Command>,
   interval: Interval,
   flips: List<Flip> = [],
+  stuck_bits: List<StuckBit> = [],
   conditions: Conditions = Conditions {},
   seed: Int = 1,
 }
 
 // How a run ended. `replicas` are A, B and C, in that order.
-pub data Run { replicas: List<Replica>, strikes: List<Strike>, traffic: Traffic, ticks: Int }
+pub data Run {
+  replicas: List<Replica>,
+  stuck_bits: List<StuckBit>,
+  strikes: List<Strike>,
+  traffic: Traffic,
+  ticks: Int,
+}
 
 pub fn run(scenario: Scenario) -> Run {
   log = Frozen.of(scenario.log)
@@ -26,7 +33,7 @@ pub fn run(scenario: Scenario) -> Run {
   retry_delay = 2 * Int(scenario.conditions.max_delay) + 1
   var nodes =
     ReplicaId.all.map(id => Node.new(Replica.new(id, log, scenario.interval), retry_delay))
-  var memory = Memory.new(scenario.flips)
+  var memory = Memory.new(scenario.flips, scenario.stuck_bits)
   var network = Network.new(scenario.conditions, random.new(scenario.seed))
   var now = 0
   while next_event(nodes, network, now) is some(time) {
@@ -43,7 +50,13 @@ pub fn run(scenario: Scenario) -> Run {
 
   var replicas = List<Replica>()
   for node in take nodes { replicas.push(take node.replica) }
-  Run { replicas, strikes: memory.strikes, traffic: network.traffic, ticks: now }
+  Run {
+    replicas,
+    stuck_bits: scenario.stuck_bits,
+    strikes: memory.strikes,
+    traffic: network.traffic,
+    ticks: now,
+  }
 }
 
 // The next tick at which anything can happen. A replica that's cut off for good would retry

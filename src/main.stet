@@ -23,6 +23,7 @@ data Options {
   delay: Delay = 1,  // a frame takes from 1 to this many ticks
   outages: List<Outage>,  // cut a replica off between two ticks, or for good
   seed: Int = 1,  // decides every random fault
+  brief: Bool,  // leave out the injected faults, the network and the uneventful checkpoints
 }
 
 Options is cli.Cli {
@@ -85,7 +86,7 @@ fn main() -> u8 {
   if options.bad_injection(commands.size) is some(message) { return reject(message) }
 
   scenario = options.scenario(commands)
-  summary = report.of(simulation.run(scenario), scenario.log)
+  summary = report.of(simulation.run(scenario), scenario.log, is_brief: options.brief)
   io.write_stdout(summary.text) catch e { return reject("the report is incomplete: {e}") }
   exit_code(summary.outcome)
 }

@@ -354,3 +354,22 @@ test "stuck bits are listed in the order given, even if the run halts before the
     ]
   })
 }
+
+test "a brief report of an uneventful run is just its result" with scenarios {
+  with_tool(() => {
+    expect run_command("log --brief --flip B:5:last_burn:0 --stuck A:1:fuel:63:0")
+      == CommandResult { stdout: "Result: 3 of 3 plans released\n" }
+  })
+}
+
+test "a brief report keeps a wrong plan that all three match on, and a bare stall" with scenarios {
+  with_tool(() => {
+    expect_verdicts("--brief --flip A:9:clock:0 --flip B:9:clock:0 --flip C:9:clock:0", 3, [
+      "Checkpoint at command 12: released, A, B and C match",
+    ])
+
+    expect_verdicts("--brief --loss 100", 1, [
+      "Checkpoint at command 4: STALLED, no replica had two votes to compare",
+    ])
+  })
+}

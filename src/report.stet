@@ -11,23 +11,16 @@ pub type Outcome = all_released | halted | stalled | wrong_plan
 
 pub data Report { text: Text, outcome: Outcome }
 
-pub fn of(run: Run, log: [Command]) -> Report {
+pub fn of(run: Run, log: [Command], is_brief: Bool = false) -> Report {
   found = findings.collect(run.replicas)
   wrong = Set.of(findings.wrong_plans(found, log))
   var text = ""
-  for stuck in run.stuck_bits { text.add(stuck_line(stuck)) }
-  for strike in run.strikes { text.add(strike_line(strike)) }
-  if not text.is_empty() { text.add("\n") }
+  if not is_brief { text.add(injection_lines(run)) }
   for finding in found {
-    text.add(checkpoint_lines(finding, log, is_wrong: wrong.has(finding.position)))
+    text.add(checkpoint_lines(finding, log, is_wrong: wrong.has(finding.position), is_brief))
   }
 
-  traffic = run.traffic
-  text.add("\nNetwork: {traffic.sent} frames in {run.ticks} ticks; {traffic.lost} lost, ")
-  text.add(
-    "{traffic.duplicated} duplicated, {traffic.damaged} damaged, {traffic.cut_off} cut off\n"
-  )
-
+  if not is_brief { text.add("\n{network_line(run)}") }
   released = found.count(finding => finding.plan is not none)
   total = run.replicas[0].checkpoints.size
   text.add("Result: {released.with_commas()} of {total.with_noun("plan", "plans")} released\n")
@@ -45,6 +38,14 @@ pub fn of(run: Run, log: [Command]) -> Report {
   }
 }
 
+fn injection_lines(run: Run) -> Text {
+  var text = ""
+  for stuck in run.stuck_bits { text.add(stuck_line(stuck)) }
+  for strike in run.strikes { text.add(strike_line(strike)) }
+  if not text.is_empty() { text.add("\n") }
+  text
+}
+
 fn stuck_line(stuck: StuckBit) -> Text {
   "Injected: bit {stuck.bit} of {stuck.replica.label}'s {stuck.field.name} stuck at {stuck.value} "
     + "from command {stuck.position}\n"
@@ -56,10 +57,30 @@ fn strike_line(strike: Strike) -> Text {
     + "{flip.position} ({strike.before} became {strike.after})\n"
 }
 
-fn checkpoint_lines(finding: Finding, log: [Command], is_wrong: Bool) -> Text {
-  ballot = finding.ballot
+fn network_line(run: Run) -> Text {
+  traffic = run.traffic
+  "Network: {traffic.sent} frames in {run.ticks} ticks; {traffic.lost} lost, "
+    + "{traffic.duplicated} duplicated, {traffic.damaged} damaged, {traffic.cut_off} cut off\n"
+}
+
+fn checkpoint_lines(
+  finding: Finding,
+  log: [Command],
+  is_wrong: Bool,
+  is_brief: Bool = false,
+) -> Text {
+  remarks = remark_lines(finding, log, is_wrong)
+
+  // A vote that's missing or outvoted gets a remark, so all three match where a plan has none.
+  if is_brief and finding.plan is not none and remarks.is_empty() { return "" }
   var text = "Checkpoint at command {finding.position}: {headline(finding)}\n"
   if finding.plan is some(plan) { text.add("  plan: {fields(plan)}\n") }
+  text + remarks
+}
+
+fn remark_lines(finding: Finding, log: [Command], is_wrong: Bool) -> Text {
+  ballot = finding.ballot
+  var text = ""
   if is_wrong { text.add("  WARNING: this plan is wrong\n") }
   if ballot.vote_count() == 2 { text.add(missing_vote_line(finding)) }
 

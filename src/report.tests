@@ -213,3 +213,31 @@ test "just the plans that a fault-free run wouldn't give are marked as wrong" (s
       == rounds.map(round => round.plan() is some(plan) and plan != round.fault_free)
   }
 }
+
+// Shortens a full report by its text alone.
+fn shortened(text: Str) -> Text {
+  lines = text.lines()
+  var kept = "", index = 0
+  while lines.get(index) is some(line) {
+    if line.ends_with("A, B and C match") and not lines[index + 2].starts_with(" ") {
+      index += 2
+      continue
+    }
+
+    if line.cut(':').0 is not ("" | "Injected" | "Network") { kept.add("{line}\n") }
+    index += 1
+  }
+
+  kept
+}
+
+test "a brief report only leaves lines out" (seed: Int) {
+  var rng = random.new(seed)
+  for _ in 0..10 {
+    var scenario = random_scenario(edit rng)
+    for _ in 0..rng.below(3) { _ = cut_off_for_good(edit scenario, edit rng) }
+    run = simulation.run(scenario)
+    (full, brief) = (of(run, scenario.log), of(run, scenario.log, is_brief: true))
+    expect brief.text == shortened(full.text) and brief.outcome == full.outcome
+  }
+}

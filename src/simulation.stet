@@ -4,7 +4,7 @@ import random
 import ./ballot { ReplicaId }
 import ./link { Link }
 import ./memory { Flip, Memory, Strike, StuckBit }
-import ./network { Conditions, Network, Traffic }
+import ./network { Conditions, Delivery, Network, Traffic }
 import ./planner { Command }
 import ./replica { Interval, Message, Replica }
 
@@ -28,46 +28,54 @@ pub data Run {
 
 pub fn run(scenario: Scenario) -> Run {
   log = Frozen.of(scenario.log)
-
-  // This is just over the slowest round trip, so only a frame that went missing is repeated.
-  retry_delay = 2 * Int(scenario.conditions.max_delay) + 1
-  var nodes =
-    ReplicaId.all.map(id => Node.new(Replica.new(id, log, scenario.interval), retry_delay))
+  var replicas = ReplicaId.all.map(id => Replica.new(id, log, scenario.interval))
   var memory = Memory.new(scenario.flips, scenario.stuck_bits)
-  var network = Network.new(scenario.conditions, random.new(scenario.seed))
+  var channel = Channel.new(scenario.conditions, random.new(scenario.seed))
   var now = 0
-  while next_event(nodes, network, now) is some(time) {
+  while channel.next_event(replicas, now) is some(time) {
     now = time
-    while network.take_arrived(now) is some(delivery) {
-      nodes[Int(delivery.receiver)].receive(delivery.sender, delivery.frame)
+    channel.deliver(edit replicas, now)
+    for edit each_replica in replicas {
+      id = each_replica.id
+      messages = each_replica.step((position, state) => memory.hold(id, position, state))
+      for message in messages { channel.broadcast(id, message) }
     }
 
-    for edit node in nodes {
-      node.step(edit memory)
-      node.transmit(edit network, now)
-    }
+    channel.transmit(now)
   }
 
-  var replicas = List<Replica>()
-  for node in take nodes { replicas.push(take node.replica) }
   Run {
     replicas,
     stuck_bits: scenario.stuck_bits,
     strikes: memory.strikes,
-    traffic: network.traffic,
+    traffic: channel.network.traffic,
     ticks: now,
   }
 }
 
+// A network, and each replica's link to each of its peers over it.
+type Channel { network: Network, links: List<Map<ReplicaId, Link>> }
+
+fn Channel.new(conditions: Conditions, take rng: random.Rng) -> Channel {
+  // This is just over the slowest round trip, so only a frame that went missing is repeated.
+  retry_delay = 2 * Int(conditions.max_delay) + 1
+  links = ReplicaId.all.map(id => {
+    (one, other) = id.peers()
+    Map.of([one, other], peer => (peer, Link.new(retry_delay)))
+  })
+
+  Channel { network: Network.new(conditions, rng), links }
+}
+
 // The next tick at which anything can happen. A replica that's cut off for good would retry
 // forever, so a retry only counts if it has a chance.
-fn next_event(nodes: [Node], network: Network, now: Int) -> Int? {
-  if nodes.any(node => node.replica.status() == :running) { return now + 1 }
-  var earliest = network.next_arrival()
-  for node in nodes {
-    for peer, link in node.links {
+fn Channel.next_event(self, replicas: [Replica], now: Int) -> Int? {
+  if replicas.any(each_replica => each_replica.status() == :running) { return now + 1 }
+  var earliest = @network.next_arrival()
+  for sender in ReplicaId.all {
+    for peer, link in @links[Int(sender)] {
       due_at = link.due_at() else continue
-      chance = network.next_chance(max(due_at, now + 1), node.replica.id, peer) else continue
+      chance = @network.next_chance(max(due_at, now + 1), sender, peer) else continue
       earliest = min(earliest else chance, chance)
     }
   }
@@ -75,33 +83,27 @@ fn next_event(nodes: [Node], network: Network, now: Int) -> Int? {
   earliest
 }
 
-// A replica, and its link to each peer.
-type Node { replica: Replica, links: Map<ReplicaId, Link> }
-
-fn Node.new(take replica: Replica, retry_delay: Int) -> Node {
-  (one, other) = replica.id.peers()
-  Node { replica, links: Map.of([one, other], peer => (peer, Link.new(retry_delay))) }
-}
-
-fn Node.receive(edit self, sender: ReplicaId, frame: [u8]) {
-  edit link = @links.get(sender) else panic("only peers send to a node")
-  messages = link.accept(frame)
-  for message in take messages { @broadcast(@replica.receive(sender, message)) }
-}
-
-fn Node.step(edit self, edit memory: Memory) {
-  id = @replica.id
-  @broadcast(@replica.step((position, state) => memory.hold(id, position, state)))
-}
-
-fn Node.broadcast(edit self, messages: [Message]) {
-  for message in messages {
-    for _, edit link in @links { link.queue(message) }
+// Hands the replicas what has arrived, and queues their replies.
+fn Channel.deliver(edit self, edit replicas: [Replica], now: Int) {
+  while @network.take_arrived(now) is some(delivery) {
+    Delivery { sender, receiver, frame, .. } = delivery
+    edit link = @links[Int(receiver)].get(sender) else panic("only peers send to a replica")
+    messages = link.accept(frame)
+    for message in take messages {
+      replies = replicas[Int(receiver)].receive(sender, message)
+      for reply in replies { @broadcast(receiver, reply) }
+    }
   }
 }
 
-fn Node.transmit(edit self, edit network: Network, now: Int) {
-  for peer, edit link in @links {
-    if link.next_frame(now) is some(frame) { network.send(now, @replica.id, peer, frame) }
+fn Channel.broadcast(edit self, sender: ReplicaId, message: Message) {
+  for _, edit link in @links[Int(sender)] { link.queue(message) }
+}
+
+fn Channel.transmit(edit self, now: Int) {
+  for sender in ReplicaId.all {
+    for peer, edit link in @links[Int(sender)] {
+      if link.next_frame(now) is some(frame) { @network.send(now, sender, peer, frame) }
+    }
   }
 }

@@ -5,6 +5,10 @@ import ./history { Difference, Histories }
 pub data Checkpoint {
   histories: Histories,
   ballot: Ballot = Ballot.new(),
+  // Whether histories are compared here even if the votes match.
+  is_auditing: Bool = false,
+  // Whether a peer has sent its history for a search. One that's sent for the audit doesn't count.
+  is_peer_searching: Bool = false,
   has_shared_history: Bool = false,
   has_passed_on_votes: Bool = false,
 }
@@ -23,10 +27,11 @@ pub data Diagnosis {
 // difference, if another replica had an error that was overwritten.
 pub data Blame { replica: ReplicaId, drifted: Difference }
 
-// Returns none if the votes match, or until the histories at hand show a difference.
+// Returns none until the histories at hand show a difference. Without an audit, two votes have to
+// differ as well.
 pub fn Checkpoint.diagnose(self) -> Diagnosis? {
   claim (result is not none)
-    == (@ballot.has_mismatch() and @histories.first_difference() is not none)
+    == ((@is_auditing or @ballot.has_mismatch()) and @histories.first_difference() is not none)
 
   claim if result is some(found) {
     found.since == @histories.start and found.earliest == @histories.first_difference()
@@ -43,7 +48,7 @@ pub fn Checkpoint.diagnose(self) -> Diagnosis? {
       == if @ballot.outvoted() is some(id) { @histories.first_outvoted(id) } else { none }
   }
 
-  if not @ballot.has_mismatch() { return none }
+  if not (@is_auditing or @ballot.has_mismatch()) { return none }
   Diagnosis {
     since: @histories.start,
     earliest: try @histories.first_difference(),

@@ -72,7 +72,10 @@ fn best_of(diagnoses: [Diagnosis]) -> Diagnosis? {
 
   diagnoses.min_by(found => {
     earliest = found.earliest
-    (earliest.values.count(value => value is none), earliest.position, Int(earliest.field))
+    missing = earliest.values.count(value => value is none)
+
+    // In an audit, a replica can have all three histories but lack a vote that the blame needs.
+    (missing, earliest.position, Int(earliest.field), found.blame is none)
   })
 }
 

@@ -21,13 +21,14 @@ data Conclusion {
 
 // What a replica that has heard everything should conclude.
 fn full_conclusion(round: Round) -> Conclusion {
-  is_mismatch = round.plan() is none or round.outvoted() is not none
+  is_searched = round.is_auditing or round.plan() is none or round.outvoted() is not none
+  earliest = if is_searched { round.earliest([0, 1, 2]) } else { none }
   Conclusion {
     position: round.position,
     plan: round.plan(),
     outvoted: round.outvoted(),
-    since: if is_mismatch { round.start } else { none },
-    earliest: if is_mismatch { round.earliest([0, 1, 2]) } else { none },
+    since: if earliest is not none { round.start } else { none },
+    earliest,
     blame: round.outvoted()
       .map(who => (who, round.first_outvoted(who) else panic("its vote differs"))),
   }
@@ -99,7 +100,12 @@ fn expect_true_to_model(hearer: Replica, rounds: [Round]) {
     expect hearer.released.get(number).map(plan => row_of(plan))
       == if has_match { round.plan() } else { none }
     expect checkpoint.diagnose().map(found => place_of(found.earliest))
-      == if votes.any(vote => vote != votes[0]) { round.earliest(searched) } else { none }
+      == if round.is_auditing or votes.any(vote => vote != votes[0]) {
+        round.earliest(searched)
+      } else {
+        none
+      }
+
     if not has_match {
       expect hearer.status() == if votes.size == 3 { :halted } else { :waiting }
       return
@@ -159,7 +165,14 @@ fn expect_sound_run(scenario: Scenario, run: simulation.Run) -> Outcome {
     earliest = found.earliest else continue
     searched = [0, 1, 2].filter(who => earliest.values[who] is not none)
     expect earliest == round.earliest(searched) and found.since == round.start
-    expect found.blame == if searched.size == 3 { expected.blame } else { none }
+
+    // The blame takes all three votes, and only the audit's histories can arrive without them.
+    has_votes = not round.is_auditing or run.replicas.any(each_replica => {
+      checkpoint = each_replica.checkpoints[number]
+      checkpoint.ballot.vote_count() == 3 and ReplicaId.all.all(id => checkpoint.histories.has(id))
+    })
+
+    expect found.blame == if searched.size == 3 and has_votes { expected.blame } else { none }
   }
 
   has_seen_split = run.replicas.any(each_replica => each_replica.status() == :halted)
@@ -234,8 +247,9 @@ test "the same error in two replicas wins the vote, and only the simulator knows
 }
 
 // A replica that has run a log of two commands, and held these states after them.
-fn replica_that_held(id: ReplicaId, states: [State; 2]) -> Replica {
-  var made = Replica.new(id, Frozen.of(List.filled(2, Command { action: :load, amount: 0 })), 2)
+fn replica_that_held(id: ReplicaId, states: [State; 2], is_auditing: Bool = false) -> Replica {
+  log = Frozen.of(List.filled(2, Command { action: :load, amount: 0 }))
+  var made = Replica.new(id, log, 2, is_auditing)
   for state in states { _ = made.step((_, _) => state) }
   made
 }
@@ -289,4 +303,16 @@ test "of two partial diagnoses, the earlier command is chosen, and then the earl
   ] {
     expect findings[0].diagnosis?.earliest == Difference { position, field, values: [none, 0, 1] }
   }
+}
+
+test "a replica with the audit's histories, but not the votes, doesn't hide the blame" {
+  var a = replica_that_held(:a, [healthy, healthy], is_auditing: true)
+  b = replica_that_held(:b, [healthy, State { fuel: 1 }], is_auditing: true)
+  c = replica_that_held(:c, [healthy, healthy], is_auditing: true)
+  for peer in [b, c] {
+    states = peer.checkpoints[0].histories.get(peer.id) else panic("it ran to the checkpoint")
+    _ = a.receive(peer.id, Message { checkpoint: 0, content: :audit_history(states) })
+  }
+
+  expect finding_of(a, having_heard(b, [a, c])).diagnosis?.blame?.replica == :b
 }

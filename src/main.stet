@@ -23,6 +23,7 @@ data Options {
   delay: Delay = 1,  // a frame takes from 1 to this many ticks
   outages: List<Outage>,  // cut a replica off between two ticks, or for good
   seed: Int = 1,  // decides every random fault
+  audit: Bool,  // compare histories at every checkpoint, and tally each replica's errors
   brief: Bool,  // leave out the injected faults, the network and the uneventful checkpoints
 }
 
@@ -66,7 +67,15 @@ fn Options.scenario(self, take log: List<Command>) -> Scenario {
     outages: @outages,
   }
 
-  Scenario { log, interval: @interval, flips, stuck_bits: @stuck_bits, conditions, seed: @seed }
+  Scenario {
+    log,
+    interval: @interval,
+    flips,
+    stuck_bits: @stuck_bits,
+    conditions,
+    seed: @seed,
+    is_auditing: @audit,
+  }
 }
 
 fn read_text(file: cli.File?) -> Text { io.reader_or_stdin(file?.path()).read_all().utf8_lossy() }

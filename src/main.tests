@@ -280,8 +280,9 @@ test "each network option causes its own kind of fault, and no other" with scena
     ("--damage 50", "damaged"),
     ("--outage C:0-9", "cut off"),
   )
+  audit = each("", "--audit")
   with_tool(() => {
-    stdout = run_command("log {option}").stdout
+    stdout = run_command("log {option} {audit}").stdout
     for counted in ["lost", "duplicated", "damaged", "cut off"] {
       expect stdout.contains(" 0 {counted}") == (counted != kind)
     }
@@ -371,5 +372,14 @@ test "a brief report keeps a wrong plan that all three match on, and a bare stal
     expect_verdicts("--brief --loss 100", 1, [
       "Checkpoint at command 4: STALLED, no replica had two votes to compare",
     ])
+  })
+}
+
+test "the audit finds an error that was overwritten before the checkpoint" with scenarios {
+  with_tool(() => {
+    expect run_command("log --audit --flip B:5:last_burn:0").stdout.contains(
+      "  first difference since command 4: command 5 (burn 600000), field last_burn\n"
+        + "    A=379412 B=379413 C=379412\n"
+    )
   })
 }

@@ -51,6 +51,7 @@ pub data Round {
   // Each replica's state after each command.
   histories: List<List<Row>>,
   fault_free: Row,
+  is_auditing: Bool,
 }
 
 // A command, a field, and the values there of the replicas that were compared.
@@ -104,7 +105,14 @@ fn odd_one_out<T: Equal>(items: [T]) -> Int? {
 // Returns each round up to the end of the log, or up to and including the first with no plan.
 pub fn rounds(scenario: Scenario) -> List<Round> {
   var found = List<Round>(), states: List<Row> = List.filled(3, [0; 6])
-  var round = Round { start: 0, position: 0, histories: [[], [], []], fault_free: [0; 6] }
+  var round = Round {
+    start: 0,
+    position: 0,
+    histories: [[], [], []],
+    fault_free: [0; 6],
+    is_auditing: scenario.is_auditing,
+  }
+
   for command in scenario.log {
     round.position += 1
     round.fault_free = after(round.fault_free, command) else panic("the log can't be flown")
@@ -162,6 +170,7 @@ pub fn random_scenario(edit rng: random.Rng) -> Scenario {
     stuck_bits,
     conditions,
     seed: rng.below(1_000_000),
+    is_auditing: rng.chance(0.5),
   }
 }
 

@@ -48,6 +48,16 @@ pub data Traffic {
   cut_off: Int = 0,
 }
 
+pub fn Traffic.plus(self, other: Traffic) -> Traffic {
+  Traffic {
+    sent: @sent + other.sent,
+    lost: @lost + other.lost,
+    duplicated: @duplicated + other.duplicated,
+    damaged: @damaged + other.damaged,
+    cut_off: @cut_off + other.cut_off,
+  }
+}
+
 pub type Network {
   conditions: Conditions,
   rng: random.Rng,

@@ -7,6 +7,9 @@
 // It does so too when it gets a peer's history, since it may never hear the vote that differed.
 // Once it has all three votes, and they aren't all the same, it passes each peer's on to the other,
 // which may be waiting for a replica that it can't reach.
+//
+// In an audit it also sends its history with each vote. That's a kind of message of its own, which
+// starts no search, so that everything above happens just as it would without the audit.
 import ./ballot { ReplicaId }
 import ./checkpoint { Checkpoint }
 import ./history { Histories }
@@ -20,7 +23,12 @@ pub type Interval = Int where it >= 1
 // Checkpoints are numbered from 0. All replicas have the same log and interval, so a number stands
 // for the same log position on each.
 pub data Message { checkpoint: Size, content: Content }
-pub type Content = vote(State) | history(List<State>) | passed_on_vote(voter: ReplicaId, State)
+
+pub type Content =
+  | vote(State)
+  | history(List<State>)
+  | passed_on_vote(voter: ReplicaId, State)
+  | audit_history(List<State>)
 
 pub type Status = running | waiting | halted | finished
 
@@ -88,8 +96,20 @@ pub type Replica {
   // Its name, its log and the positions of its checkpoints never change.
   claim every method { @id == old @id and @has_schedule_of(old self) }
 
+  // An audit is never switched on or off.
+  claim every method {
+    every number in 0..@checkpoints.size {
+      @is_auditing_at(number) == (old self).is_auditing_at(number)
+    }
+  }
+
 // There's a checkpoint after every `interval` commands, and one at the end of the log.
-pub fn Replica.new(id: ReplicaId, log: Frozen<List<Command>>, interval: Interval) -> Replica {
+pub fn Replica.new(
+  id: ReplicaId,
+  log: Frozen<List<Command>>,
+  interval: Interval,
+  is_auditing: Bool = false,
+) -> Replica {
   claim not result.is_holding_a_plan()
   claim result.id == id and result.log == log
   claim result.released.is_empty() and result.computed(0).is_empty()
@@ -101,12 +121,13 @@ pub fn Replica.new(id: ReplicaId, log: Frozen<List<Command>>, interval: Interval
 
   claim every number, checkpoint in result.checkpoints {
     checkpoint.position() == min((number + 1) * interval, log.size)
+      and checkpoint.is_auditing == is_auditing
   }
 
   var checkpoints = List<Checkpoint>()
   for start in 0..log.size by interval {
     end = start + min(interval, log.size - start)
-    checkpoints.push(Checkpoint { histories: Histories.new(start, end) })
+    checkpoints.push(Checkpoint { histories: Histories.new(start, end), is_auditing })
   }
 
   Replica { id, log, checkpoints }
@@ -186,6 +207,7 @@ pub fn Replica.step(edit self, memory: fn(Size, State) -> State) -> List<Message
   var messages: List<Message> = [Message { checkpoint: number, content: :vote(vote) }]
   messages.append(@pass_on_votes_if_needed(number))
   messages.append(@share_history_if_needed(number))
+  if @checkpoints[number].is_auditing { messages.push(@audit_message(number)) }
   messages
 }
 
@@ -226,8 +248,7 @@ pub fn Replica.receive(edit self, sender: ReplicaId, take message: Message) -> L
         owner == sender
           and not checkpoint.histories.has(owner)
           and (old message).checkpoint == number
-          and (old message).content is :history(states)
-          and @checkpoints[number].histories.get(owner) == states
+          and @checkpoints[number].histories.get(owner) == (old message).history()
       }
     }
   }
@@ -236,7 +257,7 @@ pub fn Replica.receive(edit self, sender: ReplicaId, take message: Message) -> L
   claim if sender != @id and @checkpoints.get((old message).checkpoint) is some(checkpoint) {
     match (old message).content {
       :vote(_) => checkpoint.ballot.vote(sender) is not none
-      :history(states) => checkpoint.histories.has(sender)
+      :history(states) | :audit_history(states) => checkpoint.histories.has(sender)
         or states.size != checkpoint.histories.end - checkpoint.histories.start
       :passed_on_vote(voter, _) => voter == @id or checkpoint.ballot.vote(voter) is not none
     }
@@ -249,7 +270,14 @@ pub fn Replica.receive(edit self, sender: ReplicaId, take message: Message) -> L
   if sender == @id or number >= @checkpoints.size { return [] }
   match take message.content {
     :vote(state) => @checkpoints[number].ballot.cast(sender, state)
-    :history(states) => @checkpoints[number].histories.add(sender, states)
+    :history(states) => {
+      @checkpoints[number].histories.add(sender, states)
+      @checkpoints[number].is_peer_searching = true
+    }
+    :audit_history(states) => {
+      @checkpoints[number].histories.add(sender, states)
+      return []
+    }
 
     // Its own vote comes back too, since every message goes to both peers.
     :passed_on_vote(voter, state) => if voter != @id {
@@ -282,13 +310,16 @@ fn Replica.pass_on_votes_if_needed(edit self, number: Size) -> List<Message> {
 // A late vote can show a mismatch long after a plan's release, so histories are kept.
 fn Replica.share_history_if_needed(edit self, number: Size) -> List<Message> {
   edit checkpoint = @checkpoints[number]
-  (one, other) = @id.peers()
-  is_peer_searching = checkpoint.histories.has(one) or checkpoint.histories.has(other)
-  knows_of_search = checkpoint.ballot.has_mismatch() or is_peer_searching
+  knows_of_search = checkpoint.ballot.has_mismatch() or checkpoint.is_peer_searching
   if checkpoint.has_shared_history or not knows_of_search { return [] }
   states = checkpoint.histories.get(@id) else return []
   checkpoint.has_shared_history = true
   [Message { checkpoint: number, content: :history(states) }]
+}
+
+fn Replica.audit_message(self, number: Size) -> Message {
+  states = @checkpoints[number].histories.get(@id) else panic("it has voted")
+  Message { checkpoint: number, content: :audit_history(states) }
 }
 
 // A replica that's behind still computes its own vote first, so that its errors are found too.
@@ -350,13 +381,21 @@ pub spec fn Message.vote_of(self, voter: ReplicaId, sender: ReplicaId) -> State?
   }
 }
 
+// The history that a message holds, whether it's for a search or for the audit.
+pub spec fn Message.history(self) -> List<State>? {
+  match @content {
+    :history(states) | :audit_history(states) => states
+    else => none
+  }
+}
+
 // Whether the message holds this replica's own vote or history, or a peer's vote just as it was
 // heard, for the checkpoint that it names.
 pub spec fn Replica.stands_by(self, message: Message) -> Bool {
   checkpoint = @checkpoints.get(message.checkpoint) else return false
   match message.content {
     :vote(state) => checkpoint.ballot.vote(@id) == state
-    :history(states) => checkpoint.histories.get(@id) == states
+    :history(states) | :audit_history(states) => checkpoint.histories.get(@id) == states
     :passed_on_vote(voter, state) => voter != @id and checkpoint.ballot.vote(voter) == state
   }
 }
@@ -385,6 +424,10 @@ pub spec fn Replica.has_voted(self, number: Int) -> Bool {
   @checkpoints.get(number)?.ballot.vote(@id) is not none
 }
 
+pub spec fn Replica.is_auditing_at(self, number: Int) -> Bool {
+  @checkpoints.get(number)?.is_auditing else false
+}
+
 // Whether it has all three votes at a checkpoint, and two of them differ.
 spec fn Replica.owes_peers_votes(self, number: Int) -> Bool {
   @checkpoints.get(number)?.ballot is some(ballot)
@@ -393,9 +436,8 @@ spec fn Replica.owes_peers_votes(self, number: Int) -> Bool {
 }
 
 // Whether it has voted at a checkpoint, and knows of a search there: it has seen two votes differ,
-// or a peer has sent it a history.
+// or a peer has sent it a history for one.
 spec fn Replica.owes_history(self, number: Int) -> Bool {
   @has_voted(number)
-    and (@checkpoints[number].ballot.has_mismatch()
-      or any peer: ReplicaId { peer != @id and @checkpoints[number].histories.has(peer) })
+    and (@checkpoints[number].ballot.has_mismatch() or @checkpoints[number].is_peer_searching)
 }

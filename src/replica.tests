@@ -1,6 +1,6 @@
 // Five commands, with checkpoints after the second, the fourth and the fifth.
-fn replica_named(id: ReplicaId) -> Replica {
-  Replica.new(id, Frozen.of(List.filled(5, Command { action: :load, amount: 10 })), 2)
+fn replica_named(id: ReplicaId, is_auditing: Bool = false) -> Replica {
+  Replica.new(id, Frozen.of(List.filled(5, Command { action: :load, amount: 10 })), 2, is_auditing)
 }
 
 fn fuel(grams: Int) -> State { State { fuel: grams } }
@@ -13,6 +13,10 @@ fn passed_on(checkpoint: Size, voter: ReplicaId, state: State) -> Message {
 
 fn history_of(checkpoint: Size, levels: [Int]) -> Message {
   Message { checkpoint, content: :history(levels.map(grams => fuel(grams))) }
+}
+
+fn audit_history_of(checkpoint: Size, levels: [Int]) -> Message {
+  Message { checkpoint, content: :audit_history(levels.map(grams => fuel(grams))) }
 }
 
 // Runs to the next checkpoint, and returns what the replica sends. Each command's fuel comes out
@@ -225,4 +229,19 @@ test "a three-way disagreement is located, but nobody is blamed" {
   for message in [vote(0, fuel(22)), history_of(0, [10, 22])] { _ = a.receive(:c, message) }
   diagnosis = a.checkpoints[0].diagnose() else panic("three histories differ")
   expect diagnosis.earliest.position == 1 and diagnosis.blame is none
+}
+
+test "in an audit, a replica sends its history with each vote, and waits for nobody's" {
+  var a = replica_named(:a, is_auditing: true)
+  expect run(edit a) == [vote(0, fuel(20)), audit_history_of(0, [10, 20])]
+  expect a.receive(:b, vote(0, fuel(20))).is_empty() and a.released == [fuel(20)]
+  expect run(edit a) == [vote(1, fuel(40)), audit_history_of(1, [30, 40])]
+}
+
+test "an audit's history is compared though the votes match, and gets no answer" {
+  var a = replica_named(:a, is_auditing: true)
+  _ = run(edit a)
+  expect a.receive(:b, audit_history_of(0, [11, 20])).is_empty()
+  expect a.receive(:b, vote(0, fuel(20))).is_empty()
+  expect a.checkpoints[0].diagnose()?.earliest.values == [10, 11, none]
 }

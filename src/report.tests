@@ -146,7 +146,14 @@ test "each pair of votes that another replica compared is named once" {
 // Checks the lines about a checkpoint's votes against what all three replicas heard there.
 fn expect_true_of_votes(lines: Str, replicas: [Replica], number: Size) {
   ballots = replicas.map(each_replica => each_replica.checkpoints[number].ballot)
-  expect lines.contains("differ") == ballots.any(ballot => ballot.has_mismatch())
+  audit_saw_difference = replicas.any(each_replica => {
+    checkpoint = each_replica.checkpoints[number]
+    held = ReplicaId.all.filter_map(id => checkpoint.histories.get(id))
+    checkpoint.is_auditing and held.any(states => states != held[0])
+  })
+
+  expect lines.contains("differ")
+    == (audit_saw_difference or ballots.any(ballot => ballot.has_mismatch()))
   if lines.contains("no replica heard all three") {
     expect ballots.all(ballot => ballot.vote_count() < 3)
   }

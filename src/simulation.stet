@@ -15,6 +15,7 @@ pub data Scenario {
   stuck_bits: List<StuckBit> = [],
   conditions: Conditions = Conditions {},
   seed: Int = 1,
+  is_auditing: Bool = false,
 }
 
 // How a run ended. `replicas` are A, B and C, in that order.
@@ -28,29 +29,47 @@ pub data Run {
 
 pub fn run(scenario: Scenario) -> Run {
   log = Frozen.of(scenario.log)
-  var replicas = ReplicaId.all.map(id => Replica.new(id, log, scenario.interval))
+  var replicas =
+    ReplicaId.all.map(id => Replica.new(id, log, scenario.interval, scenario.is_auditing))
   var memory = Memory.new(scenario.flips, scenario.stuck_bits)
-  var channel = Channel.new(scenario.conditions, random.new(scenario.seed))
+  var voting = Channel.new(scenario.conditions, random.new(scenario.seed))
+
+  // A link delivers in order, so on a shared one a vote would wait behind the audit's histories.
+  // The audit's faults are drawn separately too, so that it changes no other frame's fate.
+  var auditing = Channel.new(scenario.conditions, random.stream(scenario.seed, 2))
   var now = 0
-  while channel.next_event(replicas, now) is some(time) {
-    now = time
-    channel.deliver(edit replicas, now)
+  loop {
+    is_running = replicas.any(each_replica => each_replica.status() == :running)
+    voting_due_at = if is_running { some(now + 1) } else { voting.next_event(now) }
+    now = earlier(voting_due_at, auditing.next_event(now)) else break
+    voting.deliver(edit replicas, now)
+    auditing.deliver(edit replicas, now)
     for edit each_replica in replicas {
       id = each_replica.id
       messages = each_replica.step((position, state) => memory.hold(id, position, state))
-      for message in messages { channel.broadcast(id, message) }
+      for message in messages {
+        edit channel = if message.content is :audit_history(_) { auditing } else { voting }
+        channel.broadcast(id, message)
+      }
     }
 
-    channel.transmit(now)
+    // A hopeless retry, on a tick that only the audit needs, would put off the next one.
+    if voting_due_at == now { voting.transmit(now) }
+    auditing.transmit(now)
   }
 
   Run {
     replicas,
     stuck_bits: scenario.stuck_bits,
     strikes: memory.strikes,
-    traffic: channel.network.traffic,
+    traffic: voting.network.traffic.plus(auditing.network.traffic),
     ticks: now,
   }
+}
+
+fn earlier(one: Int?, other: Int?) -> Int? {
+  time = one else return other
+  min(time, other else time)
 }
 
 // A network, and each replica's link to each of its peers over it.
@@ -67,16 +86,14 @@ fn Channel.new(conditions: Conditions, take rng: random.Rng) -> Channel {
   Channel { network: Network.new(conditions, rng), links }
 }
 
-// The next tick at which anything can happen. A replica that's cut off for good would retry
+// The next tick at which a frame arrives or is due. A replica that's cut off for good would retry
 // forever, so a retry only counts if it has a chance.
-fn Channel.next_event(self, replicas: [Replica], now: Int) -> Int? {
-  if replicas.any(each_replica => each_replica.status() == :running) { return now + 1 }
+fn Channel.next_event(self, now: Int) -> Int? {
   var earliest = @network.next_arrival()
   for sender in ReplicaId.all {
     for peer, link in @links[Int(sender)] {
       due_at = link.due_at() else continue
-      chance = @network.next_chance(max(due_at, now + 1), sender, peer) else continue
-      earliest = min(earliest else chance, chance)
+      earliest = earlier(earliest, @network.next_chance(max(due_at, now + 1), sender, peer))
     }
   }
 

@@ -1,3 +1,4 @@
+import ./model { cut_off_for_good, random_scenario }
 import ./network { Outage }
 import ./planner { State }
 
@@ -45,4 +46,40 @@ test "a run ends even if no frame ever gets through" {
   conditions = each(Conditions { loss: 100 }, Conditions { damage: 100 })
   ended = run(Scenario { ..loading, conditions })
   expect ended.replicas.all(each_replica => each_replica.released.is_empty())
+}
+
+// A vote that the audit held up would be missing if its sender were cut off just then.
+fn expect_same_with_audit(scenario: Scenario) {
+  plain = run(Scenario { ..scenario, is_auditing: false })
+  audited = run(Scenario { ..scenario, is_auditing: true })
+  expect audited.strikes == plain.strikes and audited.traffic.sent > plain.traffic.sent
+  for who, expected in plain.replicas {
+    expect audited.replicas[who].released == expected.released
+    expect audited.replicas[who].checkpoints.map(checkpoint => checkpoint.ballot)
+      == expected.checkpoints.map(checkpoint => checkpoint.ballot)
+  }
+}
+
+test "whoever is cut off, the audit changes no replica's votes or plans" (seed: Int) {
+  var rng = random.new(seed)
+  for _ in 0..10 {
+    var scenario = random_scenario(edit rng)
+    for _ in 0..rng.below(3) { _ = cut_off_for_good(edit scenario, edit rng) }
+    expect_same_with_audit(scenario)
+  }
+}
+
+test "no vote waits while the audit's long histories are repeated" {
+  expect_same_with_audit(Scenario {
+    log: List.filled(1_000, Command { action: :load, amount: 1_000_000_000_000 }),
+    interval: 100,
+    conditions: Conditions {
+      loss: 50,
+      outages: [
+        Outage { replica: :c, start: 0, end: 600 },
+        Outage { replica: :c, start: 620, end: none },
+      ],
+    },
+    seed: each(0..10),
+  })
 }

@@ -2,7 +2,7 @@
 // holds nothing that no replica knew.
 import ./ballot { Ballot, ReplicaId }
 import ./checkpoint { Diagnosis }
-import ./history { Difference }
+import ./history { Difference, Slip }
 import ./planner { Command, State }
 import ./replica { Replica }
 
@@ -17,6 +17,8 @@ pub data Finding {
   // The diagnosis that rests on the most histories, and of those the earliest by command and field.
   diagnosis: Diagnosis?,
   is_restored: Bool,
+  // This is none unless the interval was audited.
+  slips: List<Slip>? = none,
 }
 
 // Returns a finding for each checkpoint, up to and including the first whose plan wasn't released.
@@ -54,7 +56,20 @@ fn finding_at(replicas: [Replica], number: Size) -> Finding {
     other_ballots: ballots.filter(other => compares_more(other, ballot)),
     diagnosis: best_of(diagnoses),
     is_restored: replicas.any(each_replica => each_replica.was_restored_at(number)),
+    slips: if number < witness.released.size { slips_at(replicas, number) } else { none },
   }
+}
+
+// Any replica that holds all three histories finds the same slips.
+fn slips_at(replicas: [Replica], number: Size) -> List<Slip>? {
+  for auditor in replicas {
+    checkpoint = auditor.checkpoints[number]
+    if checkpoint.is_auditing and checkpoint.histories.has_all() {
+      return checkpoint.histories.slips()
+    }
+  }
+
+  none
 }
 
 fn compares_more(other: Ballot, ballot: Ballot) -> Bool {

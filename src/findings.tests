@@ -17,6 +17,7 @@ data Conclusion {
   earliest: Place?,
   // The blamed replica, and where it was first the odd one out.
   blame: (Int, Place)?,
+  slips: List<Slip>?,
 }
 
 // What a replica that has heard everything should conclude.
@@ -31,6 +32,7 @@ fn full_conclusion(round: Round) -> Conclusion {
     earliest,
     blame: round.outvoted()
       .map(who => (who, round.first_outvoted(who) else panic("its vote differs"))),
+    slips: if round.is_auditing and round.plan() is not none { round.slips() } else { none },
   }
 }
 
@@ -46,6 +48,7 @@ fn in_model_terms(finding: Finding) -> Conclusion {
     since: finding.diagnosis.map(found => Int(found.since)),
     earliest: finding.diagnosis.map(found => place_of(found.earliest)),
     blame: finding.diagnosis?.blame.map(blame => (Int(blame.replica), place_of(blame.drifted))),
+    slips: finding.slips,
   }
 }
 
@@ -156,6 +159,11 @@ fn expect_sound_run(scenario: Scenario, run: simulation.Run) -> Outcome {
     expected = full_conclusion(round)
     expect found.plan == if number < released { expected.plan } else { none }
     expect found.outvoted is none or found.outvoted == expected.outvoted
+    has_auditor = run.replicas.any(each_replica => {
+      ReplicaId.all.all(id => each_replica.checkpoints[number].histories.has(id))
+    })
+
+    expect found.slips == if number < released and has_auditor { expected.slips } else { none }
 
     // No replica's diagnosis rests on more histories, or on as many and is earlier.
     places = run.replicas

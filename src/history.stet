@@ -16,9 +16,15 @@ pub type Histories {
 // `values` has each replica's value for the field, or none if its history wasn't searched.
 pub data Difference { position: Size, field: Field, values: [Int?; 3] }
 
+// The first command and field of an interval in which the other two replicas share a value, and
+// this one has another.
+pub data Slip { replica: ReplicaId, position: Size, field: Field, value: Int, others_value: Int }
+
 pub fn Histories.new(start: Size, end: Size) -> Histories { Histories { start, end } }
 
 pub fn Histories.has(self, owner: ReplicaId) -> Bool { @saved[Int(owner)] is not none }
+
+pub fn Histories.has_all(self) -> Bool { @has(:a) and @has(:b) and @has(:c) }
 
 pub fn Histories.get(self, owner: ReplicaId) -> List<State>? { @saved[Int(owner)] }
 
@@ -85,6 +91,17 @@ pub fn Histories.first_outvoted(self, suspect: ReplicaId) -> Difference? {
   }
 
   none
+}
+
+// Returns the slips in the order A, B, C.
+pub fn Histories.slips(self) -> List<Slip> { ReplicaId.all.filter_map(id => @slip_of(id)) }
+
+pub fn Histories.slip_of(self, replica: ReplicaId) -> Slip? {
+  Difference { position, field, values } = try @first_outvoted(replica)
+  (peer, _) = replica.peers()
+  (some(value), some(others_value)) =
+    (values[Int(replica)], values[Int(peer)]) else panic("it takes three histories to outvote one")
+  Slip { replica, position, field, value, others_value }
 }
 
 fn Histories.is_outvoted_at(self, suspect: ReplicaId, position: Int, field: Field) -> Bool {

@@ -380,6 +380,7 @@ test "the audit finds an error that was overwritten before the checkpoint" with 
     expect run_command("log --audit --flip B:5:last_burn:0").stdout.contains(
       "  first difference since command 4: command 5 (burn 600000), field last_burn\n"
         + "    A=379412 B=379413 C=379412\n"
+        + "  B slipped at command 5 (burn 600000): last_burn=379413, not 379412\n"
     )
   })
 }

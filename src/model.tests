@@ -2,6 +2,7 @@
 // messages, and calls none of the program's code.
 import random
 import ./ballot { ReplicaId }
+import ./history { Slip }
 import ./memory { Flip, StuckBit }
 import ./network { Conditions, Outage }
 import ./planner { Action, Command, Field, State }
@@ -77,6 +78,24 @@ pub fn Round.earliest(self, compared: [Int]) -> Place? {
 
 pub fn Round.first_outvoted(self, who: Int) -> Place? {
   @places([0, 1, 2]).first_where(place => odd_one_out(place.values) == who)
+}
+
+// The slips that an audit of this round would find.
+pub fn Round.slips(self) -> List<Slip> {
+  var slips = List<Slip>()
+  for who, replica in ReplicaId.all {
+    Place { position, field, values } = @first_outvoted(who) else continue
+    known = values.filter_map(value => value)
+    slips.push(Slip {
+      replica,
+      position,
+      field,
+      value: known[who],
+      others_value: known[(who + 1) % 3],
+    })
+  }
+
+  slips
 }
 
 fn Round.places(self, compared: [Int]) -> List<Place> {

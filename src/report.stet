@@ -2,7 +2,7 @@
 import ./ballot { Ballot, ReplicaId }
 import ./checkpoint { Diagnosis }
 import ./findings { Finding }
-import ./history { Difference }
+import ./history { Difference, Slip }
 import ./memory { Strike, StuckBit }
 import ./planner { Command, Field, State }
 import ./simulation { Run }
@@ -100,6 +100,7 @@ fn remark_lines(finding: Finding, log: [Command], is_wrong: Bool) -> Text {
     text.add("  {outvoted.label} was outvoted, {fate}\n")
   }
 
+  for slip in finding.slips else [] { text.add(slip_line(slip, log)) }
   text
 }
 
@@ -154,6 +155,11 @@ fn difference_lines(difference: Difference, log: [Command]) -> Text {
 
   "command {difference.position} ({log[difference.position - 1]}), field {difference.field.name}\n"
     + "    {values.join(" ")}\n"
+}
+
+fn slip_line(slip: Slip, log: [Command]) -> Text {
+  "  {slip.replica.label} slipped at command {slip.position} ({log[slip.position - 1]}): "
+    + "{slip.field.name}={slip.value}, not {slip.others_value}\n"
 }
 
 fn fields(state: State) -> Text {

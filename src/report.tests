@@ -176,15 +176,16 @@ fn expect_true_of_votes(lines: Str, replicas: [Replica], number: Size) {
 // Checks the line about an outvoted replica against what happened to it.
 fn expect_true_of_outvoted(lines: Str, replicas: [Replica], number: Size) {
   for subject in replicas {
-    (_, some(rest)) = lines.cut_text("{subject.id.label} was outvoted, ") else continue
+    (_, some(ending)) = lines.cut_text("{subject.id.label} was outvoted, ") else continue
+    rest = ending.lines().filter(line => not line.contains(" slipped at "))
     (one, other) = subject.id.peers()
     ballot = subject.checkpoints[number].ballot
     expect ballot.vote(subject.id) is not none
     if number < subject.released.size {
-      expect rest == "and restored\n"
+      expect rest == ["and restored"]
     } else {
       expect ballot.vote(one) is none or ballot.vote(other) is none
-      expect rest == "but not restored: it never heard both of the others\n"
+      expect rest == ["but not restored: it never heard both of the others"]
     }
   }
 }

@@ -21,6 +21,10 @@ pub data Finding {
   slips: List<Slip>? = none,
 }
 
+pub fn Finding.slip_of(self, id: ReplicaId) -> Slip? {
+  (try @slips).first_where(slip => slip.replica == id)
+}
+
 // Returns a finding for each checkpoint, up to and including the first whose plan wasn't released.
 pub fn collect(replicas: [Replica]) -> List<Finding> {
   claim every number, finding in result { finding.sums_up(replicas, number) }

@@ -375,12 +375,96 @@ test "a brief report keeps a wrong plan that all three match on, and a bare stal
   })
 }
 
+fn expect_audit(faults: Str, exit_code: u8, lines: Str) {
+  expect run_command("log --audit --brief {faults}")
+    == CommandResult { exit_code, stdout: "{lines}\n" }
+}
+
+const overwritten = """
+  Checkpoint at command 8: released, A, B and C match
+    plan: clock=129900 dry_mass=1200000 fuel=282047 exhaust_speed=3100000 delta_v=1150000 last_burn=288541
+    first difference since command 4: command 5 (burn 600000), field last_burn
+      A=379412 B=379413 C=379412
+    B slipped at command 5 (burn 600000): last_burn=379413, not 379412
+  Intervals audited: 3 of 3
+    A: slipped 0, outvoted 0
+    B: slipped 1, outvoted 0
+    C: slipped 0, outvoted 0
+  Result: 3 of 3 plans released
+  """
+
 test "the audit finds an error that was overwritten before the checkpoint" with scenarios {
+  with_tool(() => { expect_audit("--flip B:5:last_burn:0", 0, overwritten) })
+}
+
+const upsets = """
+  Checkpoint at command 4: released, A and C match
+    plan: clock=18900 dry_mass=1200000 fuel=950000 exhaust_speed=3100000 delta_v=0 last_burn=0
+    first difference since the start: command 2 (load 950000), field dry_mass
+      A=1200000 B=1200001 C=1200000
+    B was outvoted, and restored
+    B slipped at command 2 (load 950000): dry_mass=1200001, not 1200000
+  Checkpoint at command 8: released, A and C match
+    plan: clock=129900 dry_mass=1200000 fuel=282047 exhaust_speed=3100000 delta_v=1150000 last_burn=288541
+    first difference since command 4: command 5 (burn 600000), field last_burn
+      A=379412 B=379412 C=379413
+    B was first the odd one out at command 6 (coast 47000), field dry_mass
+      A=1200000 B=1200001 C=1200000
+    B was outvoted, and restored
+    B slipped at command 6 (coast 47000): dry_mass=1200001, not 1200000
+    C slipped at command 5 (burn 600000): last_burn=379413, not 379412
+  Intervals audited: 3 of 3
+    A: slipped 0, outvoted 0
+    B: slipped 2, outvoted 2
+    C: slipped 1, outvoted 0
+  Result: 3 of 3 plans released
+  """
+
+test "slips come in the order of the replicas, and are added up" with scenarios {
   with_tool(() => {
-    expect run_command("log --audit --flip B:5:last_burn:0").stdout.contains(
-      "  first difference since command 4: command 5 (burn 600000), field last_burn\n"
-        + "    A=379412 B=379413 C=379412\n"
-        + "  B slipped at command 5 (burn 600000): last_burn=379413, not 379412\n"
-    )
+    expect_audit("--flip B:2:dry_mass:0 --flip B:6:dry_mass:0 --flip C:5:last_burn:0", 0, upsets)
+  })
+}
+
+const unaudited = """
+  Checkpoint at command 4: released, A and B match
+    plan: clock=18900 dry_mass=1200000 fuel=950000 exhaust_speed=3100000 delta_v=0 last_burn=0
+    no vote arrived from C
+  Checkpoint at command 8: released, A and B match
+    plan: clock=129900 dry_mass=1200000 fuel=282047 exhaust_speed=3100000 delta_v=1150000 last_burn=288541
+    no vote arrived from C
+    first difference since command 4: command 5 (burn 600000), field last_burn
+      A=379412 B=379413
+      C's history didn't reach this search, and might differ earlier
+  Checkpoint at command 12: released, A and B match
+    plan: clock=172900 dry_mass=1200000 fuel=125005 exhaust_speed=2200000 delta_v=1492000 last_burn=7248
+    no vote arrived from C
+  Intervals audited: 0 of 3
+    A: slipped 0, outvoted 0
+    B: slipped 0, outvoted 0
+    C: slipped 0, outvoted 0
+  Result: 3 of 3 plans released
+  """
+
+test "with a history missing, a difference is shown but counts against nobody" with scenarios {
+  with_tool(() => {
+    expect_audit("--flip B:5:last_burn:0 --outage C:0", 0, unaudited)
+  })
+}
+
+test "the tally comes between the network and the result, with commas" with scenarios {
+  with_tool(() => {
+    // Two bits take turns, so that neither looks stuck.
+    flips = List.filled_by(1_000, index => "--flip B:{index + 1}:clock:{index % 2}").join(" ")
+    result = run_command("--audit --interval 1 {flips}", input: "load 1\n".repeat(1_001))
+    expect result.exit_code == 0
+      and result.stdout.ends_with(
+        " 0 cut off\n"
+          + "Intervals audited: 1,001 of 1,001\n"
+          + "  A: slipped 0, outvoted 0\n"
+          + "  B: slipped 1,000, outvoted 1,000\n"
+          + "  C: slipped 0, outvoted 0\n"
+          + "Result: 1,001 of 1,001 plans released\n"
+      )
   })
 }

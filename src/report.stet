@@ -6,6 +6,7 @@ import ./history { Difference, Slip }
 import ./memory { Strike, StuckBit }
 import ./planner { Command, Field, State }
 import ./simulation { Run }
+import ./tally { Tally }
 
 pub type Outcome = all_released | halted | stalled | wrong_plan
 
@@ -21,8 +22,15 @@ pub fn of(run: Run, log: [Command], is_brief: Bool = false) -> Report {
   }
 
   if not is_brief { text.add("\n{network_line(run)}") }
-  released = found.count(finding => finding.plan is not none)
   total = run.replicas[0].checkpoints.size
+  if run.has_audit {
+    audited = found.count(finding => finding.slips is not none)
+    text.add("Intervals audited: {audited.with_commas()} of {total.with_commas()}\n")
+    tallies = run.replicas.map(subject => tally.of(subject, found))
+    for each_tally in tallies { text.add(tally_lines(each_tally)) }
+  }
+
+  released = found.count(finding => finding.plan is not none)
   text.add("Result: {released.with_commas()} of {total.with_noun("plan", "plans")} released\n")
   if wrong.keys().min() is some(first) {
     plans = wrong.size.with_noun("wrong plan", "wrong plans")
@@ -160,6 +168,11 @@ fn difference_lines(difference: Difference, log: [Command]) -> Text {
 fn slip_line(slip: Slip, log: [Command]) -> Text {
   "  {slip.replica.label} slipped at command {slip.position} ({log[slip.position - 1]}): "
     + "{slip.field.name}={slip.value}, not {slip.others_value}\n"
+}
+
+fn tally_lines(counts: Tally) -> Text {
+  "  {counts.replica.label}: slipped {counts.slipped.with_commas()}, "
+    + "outvoted {counts.outvoted.with_commas()}\n"
 }
 
 fn fields(state: State) -> Text {

@@ -25,6 +25,7 @@ pub data Run {
   strikes: List<Strike>,
   traffic: Traffic,
   ticks: Int,
+  has_audit: Bool,
 }
 
 pub fn run(scenario: Scenario) -> Run {
@@ -64,6 +65,7 @@ pub fn run(scenario: Scenario) -> Run {
     strikes: memory.strikes,
     traffic: voting.network.traffic.plus(auditing.network.traffic),
     ticks: now,
+    has_audit: scenario.is_auditing,
   }
 }
 

@@ -52,10 +52,20 @@ fn in_model_terms(finding: Finding) -> Conclusion {
   }
 }
 
-// How a run should end, if it released the plans of the rounds in `passed`.
-fn outcome_after(passed: [Round], scenario: Scenario, has_seen_split: Bool) -> Outcome {
+// How a run should end, if it released the plans of the rounds in `passed`, and audited those in
+// `audited`.
+fn outcome_after(
+  passed: [Round],
+  audited: [Round],
+  scenario: Scenario,
+  has_seen_split: Bool,
+) -> Outcome {
   if passed.any(round => round.plan() != round.fault_free) { return :wrong_plan }
-  if passed.last()?.position == scenario.log.size { return :all_released }
+  if passed.last()?.position == scenario.log.size {
+    is_failing = ReplicaId.all.any(id => not model.looking_stuck(audited, id).is_empty())
+    return if is_failing { :failing_replica } else { :all_released }
+  }
+
   if has_seen_split { :halted } else { :stalled }
 }
 
@@ -76,8 +86,12 @@ test "once the network recovers, every replica has reached the model's conclusio
     passed = rounds.filter(round => round.plan() is not none)
     expect wrong_plans(findings, scenario.log).map(position => Int(position))
       == passed.filter(round => round.plan() != round.fault_free).map(round => round.position)
-    expect report.of(run, scenario.log).outcome
-      == outcome_after(passed, scenario, has_seen_split: true)
+    expect report.of(run, scenario.log).outcome == outcome_after(
+      passed,
+      passed.filter(round => round.is_auditing),
+      scenario,
+      has_seen_split: true,
+    )
   }
 }
 
@@ -154,6 +168,7 @@ fn expect_sound_run(scenario: Scenario, run: simulation.Run) -> Outcome {
   released = run.replicas.map(each_replica => each_replica.released.size).max() else 0
   findings = collect(run.replicas)
   expect findings.size == min(released + 1, rounds.size)
+  var audited = List<Round>()
   for number, found in findings.map(in_model_terms) {
     round = rounds[number]
     expected = full_conclusion(round)
@@ -164,6 +179,7 @@ fn expect_sound_run(scenario: Scenario, run: simulation.Run) -> Outcome {
     })
 
     expect found.slips == if number < released and has_auditor { expected.slips } else { none }
+    if found.slips is not none { audited.push(round) }
 
     // No replica's diagnosis rests on more histories, or on as many and is earlier.
     places = run.replicas
@@ -185,7 +201,7 @@ fn expect_sound_run(scenario: Scenario, run: simulation.Run) -> Outcome {
 
   has_seen_split = run.replicas.any(each_replica => each_replica.status() == :halted)
   outcome = report.of(run, scenario.log).outcome
-  expect outcome == outcome_after(rounds[..released], scenario, has_seen_split)
+  expect outcome == outcome_after(rounds[..released], audited, scenario, has_seen_split)
   outcome
 }
 

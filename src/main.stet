@@ -86,6 +86,7 @@ table exit_code(outcome: Outcome) -> u8 {
   :all_released       => 0
   :halted or :stalled => 1
   :wrong_plan         => 3
+  :failing_replica    => 4
 }
 
 fn main() -> u8 {

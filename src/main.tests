@@ -468,3 +468,136 @@ test "the tally comes between the network and the result, with commas" with scen
       )
   })
 }
+
+const failing = """
+  Checkpoint at command 8: released, A, B and C match
+    plan: clock=129900 dry_mass=1200000 fuel=282047 exhaust_speed=3100000 delta_v=1150000 last_burn=288541
+    first difference since command 4: command 5 (burn 600000), field last_burn
+      A=379412 B=379413 C=379412
+    B slipped at command 5 (burn 600000): last_burn=379413, not 379412
+  Checkpoint at command 12: released, A and C match
+    plan: clock=172900 dry_mass=1200000 fuel=125005 exhaust_speed=2200000 delta_v=1492000 last_burn=7248
+    first difference since command 8: command 9 (burn 330000), field last_burn
+      A=149794 B=149795 C=149794
+    B was outvoted, and restored
+    B slipped at command 9 (burn 330000): last_burn=149795, not 149794
+  Intervals audited: 3 of 3
+    A: slipped 0, outvoted 0
+    B: slipped 2, outvoted 1
+      FAILING: bit 0 of last_burn looks stuck at 1 since command 5
+    C: slipped 0, outvoted 0
+  Result: 3 of 3 plans released
+  """
+
+test "a stuck bit is found once the network recovers, and the exit code is 4" with scenarios {
+  with_tool(() => {
+    expect_audit("--stuck B:5:last_burn:0:1 --loss 30 --delay 5 --outage C:0-100", 4, failing)
+  })
+}
+
+const mimicked = """
+  Checkpoint at command 4: released, A and C match
+    plan: clock=18900 dry_mass=1200000 fuel=950000 exhaust_speed=3100000 delta_v=0 last_burn=0
+    first difference since the start: command 2 (load 950000), field dry_mass
+      A=1200000 B=1200001 C=1200000
+    B was outvoted, and restored
+    B slipped at command 2 (load 950000): dry_mass=1200001, not 1200000
+  Checkpoint at command 8: released, A and C match
+    plan: clock=129900 dry_mass=1200000 fuel=282047 exhaust_speed=3100000 delta_v=1150000 last_burn=288541
+    first difference since command 4: command 6 (coast 47000), field dry_mass
+      A=1200000 B=1200001 C=1200000
+    B was outvoted, and restored
+    B slipped at command 6 (coast 47000): dry_mass=1200001, not 1200000
+  Checkpoint at command 12: released, A and C match
+    plan: clock=172900 dry_mass=1200000 fuel=125005 exhaust_speed=2200000 delta_v=1492000 last_burn=7248
+    first difference since command 8: command 9 (burn 330000), field dry_mass
+      A=1200000 B=1200001 C=1200000
+    B was outvoted, and restored
+    B slipped at command 9 (burn 330000): dry_mass=1200001, not 1200000
+  Intervals audited: 3 of 3
+    A: slipped 0, outvoted 0
+    B: slipped 3, outvoted 3
+      FAILING: bit 0 of dry_mass looks stuck at 1 since command 6
+    C: slipped 0, outvoted 0
+  Result: 3 of 3 plans released
+  """
+
+test "flips can look like a stuck bit, from the first slip after which it held" with scenarios {
+  with_tool(() => {
+    expect_audit("--flip B:2:dry_mass:0 --flip B:6:dry_mass:0 --flip B:9:dry_mass:0", 4, mimicked)
+  })
+}
+
+const halted = """
+  Checkpoint at command 4: released, A and C match
+    plan: clock=18900 dry_mass=1200000 fuel=950000 exhaust_speed=3100000 delta_v=0 last_burn=0
+    first difference since the start: command 1 (mass 1200000), field dry_mass
+      A=1200000 B=1200001 C=1200000
+    B was outvoted, and restored
+    B slipped at command 1 (mass 1200000): dry_mass=1200001, not 1200000
+  Checkpoint at command 8: released, A and C match
+    plan: clock=129900 dry_mass=1200000 fuel=282047 exhaust_speed=3100000 delta_v=1150000 last_burn=288541
+    first difference since command 4: command 5 (burn 600000), field dry_mass
+      A=1200000 B=1200001 C=1200000
+    B was outvoted, and restored
+    B slipped at command 5 (burn 600000): dry_mass=1200001, not 1200000
+  Checkpoint at command 12: HALTED, all three replicas differ, so none is blamed
+    first difference since command 8: command 9 (burn 330000), field dry_mass
+      A=1200000 B=1200001 C=1200000
+  Intervals audited: 2 of 3
+    A: slipped 0, outvoted 0
+    B: slipped 2, outvoted 2
+      FAILING: bit 0 of dry_mass looks stuck at 1 since command 1
+    C: slipped 0, outvoted 0
+  Result: 2 of 3 plans released
+  """
+
+test "a halt counts against nobody, and keeps its exit code" with scenarios {
+  with_tool(() => {
+    expect_audit("--stuck B:1:dry_mass:0:1 --flip A:11:clock:0", 1, halted)
+  })
+}
+
+fn expect_failing(faults: Str, exit_code: u8, guesses: [Str]) {
+  result = run_command("log --audit {faults}")
+  expect result.exit_code == exit_code
+  expect result.stdout.lines().filter_map(line => line.strip_prefix("    FAILING: ")) == guesses
+}
+
+test "failing bits are listed by field, and then by bit" with scenarios {
+  // Each bit is wrong at two commands, and then stays as the healthy replicas have it.
+  log =
+    "engine 0\nengine 0\nengine 1\nmass 0\nmass 0\nmass 4\nmass 4\nmass 4\nmass 5\nload 0\nload 0"
+  faults = ["1:exhaust_speed:0", "4:dry_mass:2", "7:dry_mass:0", "10:clock:63"].map(
+    place => "--stuck C:{place}:1"
+  )
+  with_tool(() => {
+    expect run_command("--audit --interval 1 {faults.join(" ")}", input: log).stdout.contains(
+      "  C: slipped 8, outvoted 8\n"
+        + "    FAILING: bit 63 of clock looks stuck at 1 since command 10\n"
+        + "    FAILING: bit 0 of dry_mass looks stuck at 1 since command 7\n"
+        + "    FAILING: bit 2 of dry_mass looks stuck at 1 since command 4\n"
+        + "    FAILING: bit 0 of exhaust_speed looks stuck at 1 since command 1\n"
+    )
+  })
+}
+
+test "a stuck bit is missed unless it shows twice, and alone" with scenarios {
+  with_tool(() => {
+    expect_failing("--stuck A:1:dry_mass:7:0", 4, [
+      "bit 7 of dry_mass looks stuck at 0 since command 1",
+    ])
+    expect_failing("--stuck A:1:dry_mass:7:0 --interval 12", 0, [])
+    expect_failing("--stuck A:1:dry_mass:7:0 --stuck A:1:dry_mass:0:1", 0, [])
+  })
+}
+
+test "two machines with the same error make the healthy one slip, and the exit code stays 3"
+    with scenarios {
+  with_tool(() => {
+    result =
+      run_command("log --audit --stuck A:1:clock:0:1 --stuck C:1:clock:0:1 --stuck B:5:fuel:63:1")
+    expect result.stdout.contains("  B slipped at command 1 (mass 1200000): clock=0, not 1\n")
+    expect result.exit_code == 3 and result.stdout.contains("FAILING: bit 63 of fuel")
+  })
+}

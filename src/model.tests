@@ -157,6 +157,35 @@ pub fn rounds(scenario: Scenario) -> List<Round> {
   found
 }
 
+// The field, bit, value and first slip of each of a replica's bits that looks stuck.
+pub fn looking_stuck(audited: [Round], id: ReplicaId) -> List<(Field, Int, Int, Int)> {
+  slips = audited.flat_map(round => round.slips()).filter(slip => slip.replica == id)
+  var found = List<(Field, Int, Int, Int)>()
+  for column, field in fields {
+    for bit in 0..64 {
+      alike = slips.filter(
+        slip => slip.field == field and slip.value == (slip.others_value ^ mask_of(bit))
+      )
+      for index in 0..alike.size - 1 {
+        var values = Set<Int>()
+        for round in audited {
+          for offset, row in round.histories[Int(id)] {
+            if round.start + offset + 1 >= alike[index].position {
+              values.add(bit_of(row[column], bit))
+            }
+          }
+        }
+
+        [value] = values.keys() else continue
+        found.push((field, bit, value, alike[index].position))
+        break
+      }
+    }
+  }
+
+  found
+}
+
 // Each outage ends. Half of the scenarios are tiny, so that errors often coincide or cancel.
 pub fn random_scenario(edit rng: random.Rng) -> Scenario {
   is_tiny = rng.chance(0.5)

@@ -8,7 +8,7 @@ import ./planner { Command, Field, State }
 import ./simulation { Run }
 import ./tally { Tally }
 
-pub type Outcome = all_released | halted | stalled | wrong_plan
+pub type Outcome = all_released | failing_replica | halted | stalled | wrong_plan
 
 pub data Report { text: Text, outcome: Outcome }
 
@@ -23,11 +23,13 @@ pub fn of(run: Run, log: [Command], is_brief: Bool = false) -> Report {
 
   if not is_brief { text.add("\n{network_line(run)}") }
   total = run.replicas[0].checkpoints.size
+  var is_any_failing = false
   if run.has_audit {
     audited = found.count(finding => finding.slips is not none)
     text.add("Intervals audited: {audited.with_commas()} of {total.with_commas()}\n")
     tallies = run.replicas.map(subject => tally.of(subject, found))
-    for each_tally in tallies { text.add(tally_lines(each_tally)) }
+    for counts in tallies { text.add(tally_lines(counts)) }
+    is_any_failing = tallies.any(counts => not counts.failing_bits.is_empty())
   }
 
   released = found.count(finding => finding.plan is not none)
@@ -39,7 +41,10 @@ pub fn of(run: Run, log: [Command], is_brief: Bool = false) -> Report {
     return Report { text, outcome: :wrong_plan }
   }
 
-  if released == total { return Report { text, outcome: :all_released } }
+  if released == total {
+    return Report { text, outcome: if is_any_failing { :failing_replica } else { :all_released } }
+  }
+
   Report {
     text,
     outcome: if found[released].ballot.verdict() == :split { :halted } else { :stalled },
@@ -171,8 +176,14 @@ fn slip_line(slip: Slip, log: [Command]) -> Text {
 }
 
 fn tally_lines(counts: Tally) -> Text {
-  "  {counts.replica.label}: slipped {counts.slipped.with_commas()}, "
+  var text = "  {counts.replica.label}: slipped {counts.slipped.with_commas()}, "
     + "outvoted {counts.outvoted.with_commas()}\n"
+  for suspect in counts.failing_bits {
+    text.add("    FAILING: bit {suspect.bit} of {suspect.field.name} looks stuck ")
+    text.add("at {suspect.value} since command {suspect.since}\n")
+  }
+
+  text
 }
 
 fn fields(state: State) -> Text {

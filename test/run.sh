@@ -52,6 +52,25 @@ expect_exit 0 timeout 60 "$PROGRAM" long --flip A:2:fuel:3 --interval 500000 \
 expect_text out 'A was outvoted, and restored'
 expect_text out '2 of 2 plans released'
 
+# B slips in every interval from its stuck bit on, and A has one upset that no vote shows.
+expect_exit 4 timeout 60 "$PROGRAM" long --audit --brief --stuck B:1001:dry_mass:0:1 \
+  --flip A:5:last_burn:0 --loss 30 --delay 20
+tail -n 6 out > tally
+cat > expected <<END
+Intervals audited: 250,000 of 250,000
+  A: slipped 1, outvoted 0
+  B: slipped 249,750, outvoted 249,750
+    FAILING: bit 0 of dry_mass looks stuck at 1 since command 1001
+  C: slipped 0, outvoted 0
+Result: 250,000 of 250,000 plans released
+END
+diff expected tally
+
+# One long history is audited once C is back.
+expect_exit 0 timeout 60 "$PROGRAM" long --audit --brief --interval 1000000 \
+  --flip C:777777:last_burn:3 --outage C:0-2000000
+expect_text out 'C slipped at command 777777 (burn 1): last_burn='
+
 expect_exit 2 "$PROGRAM" missing
 expect_text err 'no such file or folder'
 

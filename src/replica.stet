@@ -263,6 +263,20 @@ pub fn Replica.receive(edit self, sender: ReplicaId, take message: Message) -> L
     }
   }
 
+  // It learns of a peer's search from that peer's history, and in no other way.
+  claim every number, checkpoint in old @checkpoints {
+    @checkpoints[number].is_peer_searching
+      == (checkpoint.is_peer_searching
+        or (sender != @id
+          and (old message).checkpoint == number
+          and (old message).content is :history(_)))
+  }
+
+  // A history for the audit is only saved.
+  claim if (old message).content is :audit_history(_) {
+    result.is_empty() and @released == old @released and @state == old @state
+  }
+
   claim every reply in result { @stands_by(reply) }
   claim @has_sent_what_is_due(old self, result)
 
@@ -406,6 +420,8 @@ pub spec fn Replica.has_sent_what_is_due(self, before: Replica, sent: [Message])
     has_vote = sent.any(message => message.checkpoint == number and message.content is :vote(_))
     has_history =
       sent.any(message => message.checkpoint == number and message.content is :history(_))
+    has_audit_history =
+      sent.any(message => message.checkpoint == number and message.content is :audit_history(_))
     has_peers_votes = every peer: ReplicaId {
       peer == @id or sent.any(message => {
         message.checkpoint == number
@@ -414,7 +430,9 @@ pub spec fn Replica.has_sent_what_is_due(self, before: Replica, sent: [Message])
       })
     }
 
-    (has_vote or before.has_voted(number) or not @has_voted(number))
+    ((has_vote and (has_audit_history or not @is_auditing_at(number)))
+        or before.has_voted(number)
+        or not @has_voted(number))
       and (has_history or before.owes_history(number) or not @owes_history(number))
       and (has_peers_votes or before.owes_peers_votes(number) or not @owes_peers_votes(number))
   }

@@ -322,12 +322,16 @@ proof fn own_vote_is_result(replica: Replica, number: Size) {
 }
 
 // The rest shows that a run starts out consistent, and stays so. Nothing calls these functions.
-pub fn starting_is_consistent(log: Frozen<List<Command>>, interval: Interval) -> ProofOnly<Bool> {
+pub fn starting_is_consistent(
+  log: Frozen<List<Command>>,
+  interval: Interval,
+  is_auditing: Bool,
+) -> ProofOnly<Bool> {
   claim result
 
-  a = Replica.new(:a, log, interval)
-  b = Replica.new(:b, log, interval)
-  c = Replica.new(:c, log, interval)
+  a = Replica.new(:a, log, interval, is_auditing)
+  b = Replica.new(:b, log, interval, is_auditing)
+  c = Replica.new(:c, log, interval, is_auditing)
   proof_only(Trio { a, b, c }.is_consistent())
 }
 
@@ -392,11 +396,12 @@ pub fn starting_is_healthy(
   id: ReplicaId,
   log: Frozen<List<Command>>,
   interval: Interval,
+  is_auditing: Bool,
   number: Size,
 ) -> ProofOnly<Bool> {
   claim result
 
-  started = Replica.new(id, log, interval)
+  started = Replica.new(id, log, interval, is_auditing)
   proof_only(started.is_healthy_in(number))
 }
 

@@ -22,6 +22,8 @@ pub data Finding {
 }
 
 pub fn Finding.slip_of(self, id: ReplicaId) -> Slip? {
+  claim (result is not none) == (@slips is some(slips) and any slip in slips { slip.replica == id })
+
   (try @slips).first_where(slip => slip.replica == id)
 }
 
@@ -66,6 +68,14 @@ fn finding_at(replicas: [Replica], number: Size) -> Finding {
 
 // Any replica that holds all three histories finds the same slips.
 fn slips_at(replicas: [Replica], number: Size) -> List<Slip>? {
+  claim if result is some(slips) {
+    any auditor in replicas {
+      can_audit(auditor, number) and auditor.checkpoints[number].histories.slips() == slips
+    }
+  } else {
+    every other in replicas { not can_audit(other, number) }
+  }
+
   for auditor in replicas {
     checkpoint = auditor.checkpoints[number]
     if checkpoint.is_auditing and checkpoint.histories.has_all() {
@@ -121,6 +131,7 @@ spec fn Finding.sums_up(self, replicas: [Replica], number: Int) -> Bool {
     and @has_best_witness(replicas, number)
     and @has_every_comparison(replicas, number)
     and @has_best_diagnosis(replicas, number)
+    and @has_an_auditors_slips(replicas, number)
     and @is_restored == any each_replica in replicas {
       number < each_replica.released.size
         and each_replica.checkpoints[number].ballot.outvoted() == each_replica.id
@@ -170,6 +181,22 @@ spec fn Finding.has_best_diagnosis(self, replicas: [Replica], number: Int) -> Bo
         @diagnosis is some(chosen) and not is_better(rival.earliest, chosen.earliest)
       }
     }
+}
+
+// The interval is audited just if its plan was released, and an auditing replica holds all three
+// histories. The slips are then that replica's.
+spec fn Finding.has_an_auditors_slips(self, replicas: [Replica], number: Int) -> Bool {
+  slips = @slips
+    else return @plan is none or every other in replicas { not can_audit(other, number) }
+
+  @plan is not none and any auditor in replicas {
+    can_audit(auditor, number) and auditor.checkpoints[number].histories.slips() == slips
+  }
+}
+
+spec fn can_audit(auditor: Replica, number: Int) -> Bool {
+  auditor.is_auditing_at(number)
+    and every owner: ReplicaId { auditor.checkpoints[number].histories.has(owner) }
 }
 
 // More histories are better. With as many, an earlier command is, and then an earlier field.

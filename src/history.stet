@@ -76,12 +76,7 @@ pub fn Histories.first_difference(self) -> Difference? {
 pub fn Histories.first_outvoted(self, suspect: ReplicaId) -> Difference? {
   claim (result is none) == @is_never_outvoted_before(suspect, @end + 1)
   claim if result is some(found) {
-    @is_odd_one_out(suspect, found.position, found.field)
-      and @is_never_outvoted_before(suspect, found.position)
-      and (every field: Field {
-        if Int(field) < Int(found.field) { not @is_odd_one_out(suspect, found.position, field) }
-      })
-      and @has_values_of(found)
+    @is_first_outvoted_at(suspect, found.position, found.field) and @has_values_of(found)
   }
 
   for previous in @start..@end {
@@ -94,9 +89,26 @@ pub fn Histories.first_outvoted(self, suspect: ReplicaId) -> Difference? {
 }
 
 // Returns the slips in the order A, B, C.
-pub fn Histories.slips(self) -> List<Slip> { ReplicaId.all.filter_map(id => @slip_of(id)) }
+pub fn Histories.slips(self) -> List<Slip> {
+  claim every slip in result { @slip_of(slip.replica) == slip }
+  claim every id: ReplicaId {
+    if @slip_of(id) is some(slip) { result.has(slip) }
+  }
+
+  ReplicaId.all.filter_map(id => @slip_of(id))
+}
 
 pub fn Histories.slip_of(self, replica: ReplicaId) -> Slip? {
+  claim (result is none) == @is_never_outvoted_before(replica, @end + 1)
+  claim if result is some(slip) {
+    slip.replica == replica
+      and @is_first_outvoted_at(replica, slip.position, slip.field)
+      and every owner: ReplicaId {
+        @state(owner, slip.position)?.get(slip.field)
+          == if owner == replica { slip.value } else { slip.others_value }
+      }
+  }
+
   Difference { position, field, values } = try @first_outvoted(replica)
   (peer, _) = replica.peers()
   (some(value), some(others_value)) =
@@ -181,4 +193,39 @@ spec fn Histories.is_never_outvoted_before(self, suspect: ReplicaId, limit: Int)
   every position in @start + 1..limit {
     every field: Field { not @is_odd_one_out(suspect, position, field) }
   }
+}
+
+spec fn Histories.is_first_outvoted_at(
+  self,
+  suspect: ReplicaId,
+  position: Int,
+  field: Field,
+) -> Bool {
+  @is_odd_one_out(suspect, position, field)
+    and @is_never_outvoted_before(suspect, position)
+    and every earlier: Field {
+      if Int(earlier) < Int(field) { not @is_odd_one_out(suspect, position, earlier) }
+    }
+}
+
+// If two of the three histories are the same, only the third slips, where it first leaves them.
+pub proof fn only_the_odd_history_slips(histories: Histories, odd: ReplicaId, position: Int) {
+  spec one = odd.peers().0
+  spec other = odd.peers().1
+
+  require histories.has_all(), histories.start < position <= histories.end
+  require every at in histories.start + 1..=histories.end {
+    histories.state(one, at) == histories.state(other, at)
+  }
+
+  require every at in histories.start + 1..position {
+    histories.state(odd, at) == histories.state(one, at)
+  }
+
+  require histories.state(odd, position) != histories.state(one, position)
+
+  claim histories.slip_of(odd)?.position == position
+  claim histories.slip_of(one) is none and histories.slip_of(other) is none
+
+  prove any field: Field { histories.is_odd_one_out(odd, position, field) }
 }

@@ -13,6 +13,15 @@ pub data Tally { replica: ReplicaId, slipped: Int, outvoted: Int, failing_bits: 
 pub data Suspect { field: Field, bit: Bit, value: BitValue, since: Size, slips: Int }
 
 pub fn of(subject: Replica, found: [Finding]) -> Tally {
+  // Only a slip that was found counts, or a vote that was heard and lost to two that match.
+  claim result.slipped == found.count(finding => {
+    finding.slips is some(slips) and slips.any(slip => slip.replica == subject.id)
+  })
+
+  claim result.outvoted == found.count(finding => {
+    finding.ballot.stands_alone(subject.id) and finding.ballot.verdict() is :agreed(_)
+  })
+
   Tally {
     replica: subject.id,
     slipped: found.count(finding => finding.slip_of(subject.id) is not none),

@@ -264,6 +264,103 @@ proof fn healthy_states_are_right(replica: Replica, right: [State], number: Size
   }
 }
 
+// Rule 8: if just one machine's memory changed a result in an interval, whoever holds the three
+// histories finds that it slipped at the first such command, and that no other did. `done` of the
+// interval's commands come before that one.
+pub proof fn only_the_bad_machine_slips(
+  trio: Trio,
+  auditor: ReplicaId,
+  number: Size,
+  bad: ReplicaId,
+  done: Size,
+) {
+  require trio.is_consistent(), number < trio.at(auditor).checkpoints.size
+  require trio.at(auditor).checkpoints[number].histories.has_all()
+  require every id: ReplicaId { id == bad or trio.at(id).is_healthy_in(number) }
+  require done < trio.at(bad).computed(number).size, not trio.at(bad).kept_result(number, done)
+  require every earlier in 0..done { trio.at(bad).kept_result(number, earlier) }
+
+  spec histories = trio.at(auditor).checkpoints[number].histories
+  claim histories.slip_of(bad)?.position == histories.start + done + 1
+  claim every id: ReplicaId { id == bad or histories.slip_of(id) is none }
+
+  (one, other) = bad.peers()
+  heard_is_computed(trio, auditor, bad, number)
+  heard_is_computed(trio, auditor, one, number)
+  heard_is_computed(trio, auditor, other, number)
+  size = histories.end - histories.start
+  prove trio.at(one).computed(number).size == size
+    and trio.at(other).computed(number).size == size
+    and trio.at(bad).computed(number).size == size
+  healthy_keeps_results(trio.at(one), number)
+  healthy_keeps_results(trio.at(other), number)
+  kept_results_match(trio, one, other, number, size - 1)
+  kept_results_match(trio, one, bad, number, done)
+  prove every at in histories.start + 1..=histories.end {
+    histories.state(one, at) == trio.at(one).computed(number)[at - histories.start - 1]
+      and histories.state(other, at) == trio.at(other).computed(number)[at - histories.start - 1]
+      and histories.state(bad, at) == trio.at(bad).computed(number)[at - histories.start - 1]
+  }
+
+  history.only_the_odd_history_slips(histories, bad, histories.start + done + 1)
+}
+
+// Whether its memory left a command's result unchanged, when `done` of the interval's came before.
+spec fn Replica.kept_result(self, number: Int, done: Int) -> Bool {
+  opaque
+  @computed(number).get(done) is some(state)
+    and @log.get(@start_of(number) + done) is some(command)
+    and state.follows_from(@input_to(number, done), command)
+}
+
+proof fn healthy_keeps_results(replica: Replica, number: Size) {
+  require replica.is_healthy_in(number)
+
+  claim every done in 0..replica.computed(number).size { replica.kept_result(number, done) }
+}
+
+// All start an interval from one plan, so a machine matches a healthy one just until its first
+// error.
+proof fn kept_results_match(
+  trio: Trio,
+  healthy: ReplicaId,
+  other: ReplicaId,
+  number: Size,
+  done: Int,
+) {
+  require trio.is_consistent()
+  require 0 <= done < trio.at(healthy).computed(number).size,
+    done < trio.at(other).computed(number).size
+  require every index in 0..=done { trio.at(healthy).kept_result(number, index) }
+  require every index in 0..done { trio.at(other).kept_result(number, index) }
+  decreases done
+
+  claim every index in 0..=done {
+    (trio.at(healthy).computed(number)[index] == trio.at(other).computed(number)[index])
+      == trio.at(other).kept_result(number, index)
+  }
+
+  same_schedule(trio, healthy, number)
+  same_schedule(trio, other, number)
+  if done > 0 {
+    kept_results_match(trio, healthy, other, number, done - 1)
+    prove trio.at(other).kept_result(number, done - 1)
+  } else if number > 0 {
+    replicas_release_the_same_plans(trio, healthy, other, number - 1)
+  }
+
+  same_input_gives_same_result(trio.at(healthy), trio.at(other), number, done)
+}
+
+proof fn same_input_gives_same_result(healthy: Replica, other: Replica, number: Size, done: Int) {
+  require healthy.log == other.log, healthy.start_of(number) == other.start_of(number)
+  require healthy.input_to(number, done) == other.input_to(number, done)
+  require healthy.kept_result(number, done)
+
+  claim (healthy.computed(number).get(done) == other.computed(number).get(done))
+    == other.kept_result(number, done)
+}
+
 proof fn same_schedule(trio: Trio, id: ReplicaId, number: Size) {
   require trio.is_consistent()
 

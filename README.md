@@ -36,6 +36,26 @@ Some others to try (`--help` lists every option):
 | 1 | Release halted or stalled |
 | 2 | A bad option or log, or the report couldn't be written |
 | 3 | Two replicas reached the same wrong state, so a wrong plan was released. The report marks each one |
+| 4 | Every plan was released and is right, but the audit calls a replica failing |
+
+## The audit
+A vote misses an error that's overwritten before the checkpoint. With `--audit`, the replicas compare their histories at every checkpoint, and the report adds up each machine's errors. No release waits for it.
+
+    tmp/main examples/transfer.txt --audit --brief --stuck B:5:last_burn:0:1
+
+That report ends:
+
+      B slipped at command 9 (burn 330000): last_burn=149795, not 149794
+    Intervals audited: 3 of 3
+      A: slipped 0, outvoted 0
+      B: slipped 2, outvoted 1
+        FAILING: bit 0 of last_burn looks stuck at 1 since command 5
+      C: slipped 0, outvoted 0
+    Result: 3 of 3 plans released
+
+- An interval is *audited* if its plan was released and some replica holds all three histories of it.
+- In an audited interval, a replica's *slip* is the first command and field in which the other two share a value and it has another.
+- A bit *looks stuck* if two of a replica's slips differ from the others' value in just that bit of that field, and from the earlier slip on, the bit keeps one value in all of that replica's audited history. Each such bit gets a `FAILING` line, by field and then by bit, which names the earliest slip that qualifies.
 
 ## The log
 Each line has one command, with a whole number from 0 to 10^15. `#` starts a comment. A line ends in LF, CR LF or CR. Commands are numbered from 1, leaving out comments and blank lines.
@@ -54,11 +74,15 @@ A burn's fuel comes from a whole-number approximation of the rocket equation tha
 - A replica that had to refuse a command still votes. So two damaged replicas can both skip a burn and outvote the healthy one, even if their errors were different. The report marks the wrong plans, and the exit code is 3.
 - The burn formula is 1.7% high at half the exhaust speed and 5.5% at the whole of it, so it rejects some large burns that could be flown, such as `burn 1700` after `mass 1000`, `load 9000` and `engine 1000`. Smaller burns with the same total come closer.
 - Errors strike only the working state. Nothing checks a saved history or vote, including a vote that a replica passes on.
+- `FAILING` is a guess. Flips can mimic a stuck bit, and a stuck bit may show too seldom: it has to be the replica's slip in two intervals, with no other bit of that field wrong.
+- Two machines with the same error make the healthy one slip.
 
 ## The code
-The rules that a replica follows are in src/replica.stet, which has no clock or network, with the vote in ballot.stet and the search in history.stet. link.stet checksums and repeats messages. simulation.stet runs three replicas over network.stet and memory.stet, which inject the faults. The proofs about all three replicas together are in src/proofs/agreement.stet, and the tests' model of a whole run is src/model.tests.
+The rules that a replica follows are in src/replica.stet, which has no clock or network, with the vote in ballot.stet and the search in history.stet. link.stet checksums and repeats messages. simulation.stet runs three replicas over network.stet and memory.stet, which inject the faults. findings.stet collects what the replicas concluded, and tally.stet adds up the audit. The proofs about all three replicas together are in src/proofs/agreement.stet, and the tests' model of a whole run is src/model.tests.
 
 ## What's proved
+All of this holds with the audit on or off.
+
 **The planner**
 - Each command changes just the fields in the table above, and is refused only if it lacks a mass, an engine or fuel, or a total would overflow. A refused command changes nothing, and no damaged state crashes the planner.
 - A burn takes exactly 2x / (2 + x) of the whole mass, rounded up, where x is the change in speed over the exhaust speed. It never makes fuel or overdraws the tank.
@@ -67,10 +91,10 @@ The rules that a replica follows are in src/replica.stet, which has no clock or 
 **Each replica,** whatever its memory does and whatever messages it gets
 - Its checkpoints cover the log from end to end, one after each interval and one at the end.
 - It runs the log's commands in order, each on the state before it. Its history holds the state after each command at that command's position, and is never rewritten. Its vote is the last state of that history.
-- It sends each vote as it casts it, and its history once it has voted and either seen a mismatch or been sent a peer's history. It passes on both peers' votes once it has all three and two of them differ. It sends nothing but its own votes and histories, and peers' votes just as it heard them.
+- It sends each vote as it casts it, and its history once it has voted and either seen a mismatch or been sent a peer's history for a search. In an audit it also sends its history with each vote. It passes on both peers' votes once it has all three and two of them differ. It sends nothing but its own votes and histories, and peers' votes just as it heard them.
 - A peer's vote counts once, for the replica that cast it and not for one that carried it, at the checkpoint that it names. A history counts once, for its sender. No message can stand in for its own vote.
 - It releases a plan only if it holds two replicas' votes for exactly that state at that checkpoint, and it never takes a plan back.
-- Once it has voted and holds two matching votes, it releases the plan, and runs the next command on exactly that plan. That's how the outvoted one is restored.
+- Once it has voted and holds two matching votes, it releases the plan, and runs the next command on exactly that plan. That's how the outvoted one is restored. It waits for no history, and one that it gets for the audit changes none of its votes or plans, nor its state.
 - Among the histories that it has for an interval, its diagnosis names the earliest command that differs, the first field that differs there, and the saved values. With all three, it also names the first command and field in which the outvoted replica was the odd one out.
 
 **The three together,** if each message that's delivered is one that its sender sent. Messages may be lost, late, repeated or out of order, and votes may be passed on.
@@ -79,19 +103,24 @@ The rules that a replica follows are in src/replica.stet, which has no clock or 
 - If all three results differ, no replica releases that plan or a later one, or blames anyone there.
 - Once two replicas have received all the votes that they have to send each other, neither is waiting or halted at a checkpoint that the other has passed. That those votes do arrive is only tested.
 - A replica that has seen a mismatch and has all three histories names the first command after which the three really differed. With only two, the missing one might differ earlier, and the report says so.
+- If just one machine's memory changed a result in an interval, then in the three histories that any replica holds, that machine slips, at the first such command, and no other does.
 
 **The findings that go to the report**
 - They cover each checkpoint in order, up to the first with no plan. A plan that any replica released is included, and the votes and the diagnosis are the fullest that a replica had, chosen as NOTES.md says. If a replica compared a vote that those lack, its ballot is included too.
+- An interval is audited just when its plan was released and one auditing replica holds all three histories, and its slips are the ones in those histories.
+- The tally counts just those slips, and the votes that were heard and lost to two that match. So neither a three-way halt nor a replica's silence adds to any machine's counts.
 
-The proofs stop at a replica's `step` and `receive`, and at those findings. They're about calls that return, and don't show that a run gets anywhere.
+The proofs stop at a replica's `step` and `receive`, and at those findings and counts. They're about calls that return, and don't show that a run gets anywhere.
 
 ## What's only tested
 - That the links and the simulator deliver each message unchanged and under its sender's name, which the proofs about the three suppose. Damage is caught by a CRC-32, and the simulated network flips only one bit of a frame.
-- That runs make progress: every replica reaches the full diagnosis once the network recovers, and with the third cut off for good, the other two release the same plans, stall only where they differ and neither has the third's vote, and get each other's history after a mismatch.
+- That runs make progress: every replica reaches the full diagnosis and, with `--audit`, audits every released interval once the network recovers, and with the third cut off for good, the other two release the same plans, stall only where they differ and neither has the third's vote, and get each other's history after a mismatch.
 - For both of those, whole runs with random faults are compared with an independent model of every command and field, with no replica, one or two cut off for good.
 - That no vote is passed on in a run where no two differ.
+- That the audit holds up no vote on the network. Runs with random faults give each replica the same votes and plans with it as without, whoever is cut off and whenever.
+- Which bits look stuck, which is compared with the model too.
 - That a small burn is at most 0.1% and a gram too high, and the figures for large burns under Limits.
-- Injecting faults, reading the log and the options, the report's words, the exit code, and the warning about a wrong plan.
-- A log of a million commands. It takes a few seconds, and from 0.3 to 1.6 GB, since every history is kept.
+- Injecting faults, reading the log and the options, the report's words and their order, `--brief`, the exit code, and the warning about a wrong plan.
+- A log of a million commands. It takes a few seconds, and from 0.3 to 1.6 GB, since every history is kept. With `--audit` and a stuck bit that shows in every interval, it takes about 4 seconds and 1 GB, or 10 seconds and 2.2 GB with `--interval 1`. A bad network adds to the time.
 
 Outside the planner, an index or a sum that the compiler can't prove safe is checked at run time, and would stop the program with exit code 101.

@@ -226,6 +226,4 @@ pub proof fn only_the_odd_history_slips(histories: Histories, odd: ReplicaId, po
 
   claim histories.slip_of(odd)?.position == position
   claim histories.slip_of(one) is none and histories.slip_of(other) is none
-
-  prove any field: Field { histories.is_odd_one_out(odd, position, field) }
 }

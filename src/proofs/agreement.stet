@@ -289,18 +289,9 @@ pub proof fn only_the_bad_machine_slips(
   heard_is_computed(trio, auditor, one, number)
   heard_is_computed(trio, auditor, other, number)
   size = histories.end - histories.start
-  prove trio.at(one).computed(number).size == size
-    and trio.at(other).computed(number).size == size
-    and trio.at(bad).computed(number).size == size
   healthy_keeps_results(trio.at(one), number)
-  healthy_keeps_results(trio.at(other), number)
   kept_results_match(trio, one, other, number, size - 1)
   kept_results_match(trio, one, bad, number, done)
-  prove every at in histories.start + 1..=histories.end {
-    histories.state(one, at) == trio.at(one).computed(number)[at - histories.start - 1]
-      and histories.state(other, at) == trio.at(other).computed(number)[at - histories.start - 1]
-      and histories.state(bad, at) == trio.at(bad).computed(number)[at - histories.start - 1]
-  }
 
   history.only_the_odd_history_slips(histories, bad, histories.start + done + 1)
 }
@@ -344,7 +335,6 @@ proof fn kept_results_match(
   same_schedule(trio, other, number)
   if done > 0 {
     kept_results_match(trio, healthy, other, number, done - 1)
-    prove trio.at(other).kept_result(number, done - 1)
   } else if number > 0 {
     replicas_release_the_same_plans(trio, healthy, other, number - 1)
   }

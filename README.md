@@ -28,7 +28,7 @@ Some others to try (`--help` lists every option):
     # Random faults, which the seed repeats.
     tmp/main examples/transfer.txt --random-flips 3 --damage 20 --duplication 10 --outage C:0-100 --seed 1
 
-`--brief` leaves out the `Injected:` and `Network:` lines, blank lines, and each checkpoint that has nothing but "A, B and C match" and its plan.
+`--stuck REPLICA:COMMAND:FIELD:BIT:VALUE` can be repeated, for different bits. `--brief` leaves out the `Injected:` and `Network:` lines, blank lines, and each checkpoint that has nothing but "A, B and C match" and its plan.
 
 | Exit code | Meaning |
 |-|-|

@@ -2,17 +2,25 @@
 // they're acknowledged, so the peer gets each one once, in order and undamaged.
 import bytes { Bytes }
 import crc
-import ./replica { Message }
+import ./planner { State }
+import ./replica { Content, Message }
 
 // These keep retries cheap while a peer is out of reach. One message can hold a whole history, so a
 // large frame also waits longer before it's repeated.
 const max_messages_per_packet = 32
 const retry_bytes_per_tick = 256
 
+const checksum_size = 4
+
 // `first` is the number of the first of `messages`, and `received` acknowledges that many.
-data Packet { received: Size, first: Size, messages: List<Message> }
+data Packet { received: Size, first: Size, messages: List<BareMessage> }
+data BareMessage { checkpoint: Size, content: Content }
+
+// The states that each of a packet's messages encloses. They follow it, if there are any.
+data Enclosures { states: List<List<State>> }
 
 Packet is Bytes
+Enclosures is Bytes
 
 // Times are in ticks.
 pub type Link {
@@ -36,19 +44,40 @@ pub fn Link.due_at(self) -> Int? {
 pub fn Link.next_frame(edit self, now: Int) -> List<u8>? {
   if now < (try @due_at()) { return none }
   count = if now >= @retry_at { min(@unacknowledged.size, max_messages_per_packet) } else { 0 }
-  messages = List.filled_by(count, index => @unacknowledged[index])
-  frame = seal(Packet { received: @received, first: @acknowledged, messages })
+  frame = @frame_of(count)
+
+  // Enclosures don't put off a retry, or asking for a plan could change which votes get through.
   if count > 0 {
-    @retry_at = now + max(@retry_delay, frame.size / retry_bytes_per_tick)
+    @retry_at = now + max(@retry_delay, frame.bare_size / retry_bytes_per_tick)
   }
 
   @owes_acknowledgment = false
-  frame
+  frame.bytes
+}
+
+// `bare_size` is the size that it would have with no enclosures.
+data Frame { bytes: List<u8>, bare_size: Size }
+
+// The frame with the oldest `count` messages that haven't been acknowledged.
+fn Link.frame_of(self, count: Size) -> Frame {
+  messages = List.filled_by(count, index => {
+    message = @unacknowledged[index]
+    BareMessage { checkpoint: message.checkpoint, content: message.content }
+  })
+
+  var body = bytes.encode(Packet { received: @received, first: @acknowledged, messages })
+  bare_size = body.size + checksum_size
+  states = List.filled_by(count, index => @unacknowledged[index].enclosed)
+  if states.any(enclosed => not enclosed.is_empty()) {
+    bytes.encode_to(Enclosures { states }, edit body)
+  }
+
+  Frame { bytes: seal(body), bare_size }
 }
 
 // Returns the messages in the frame that are new. A damaged frame counts as a lost one.
 pub fn Link.accept(edit self, frame: [u8]) -> List<Message> {
-  packet = unseal(frame) else return []
+  (packet, enclosures) = read_frame(frame) else return []
   while @acknowledged < packet.received and @unacknowledged.pop_front() is not none {
     @acknowledged += 1
     @retry_at = 0
@@ -61,19 +90,29 @@ pub fn Link.accept(edit self, frame: [u8]) -> List<Message> {
   seen = @received - packet.first
   if seen < 0 or seen >= packet.messages.size { return [] }
   @received = packet.first + packet.messages.size
-  copy packet.messages[seen..]
+  List.filled_by(packet.messages.size - seen, offset => {
+    BareMessage { checkpoint, content } = packet.messages[seen + offset]
+    Message { checkpoint, content, enclosed: enclosures?.states[seen + offset] else [] }
+  })
+}
+
+fn read_frame(frame: [u8]) -> (Packet, Enclosures?)? {
+  body = try unseal(frame)
+  var at = 0
+  packet = try bytes.try_decode_at<Packet>(body, edit at)
+  if at == body.size { return (packet, none) }
+  (packet, try bytes.try_decode<Enclosures>(body[at..]))
 }
 
 // Without the checksum, a bit that flipped in transit would get a healthy replica blamed.
-fn seal(packet: Packet) -> List<u8> {
-  var frame = bytes.encode(packet)
-  frame.put_le32(crc.crc32(0, frame))
-  frame
+fn seal(take body: List<u8>) -> List<u8> {
+  body.put_le32(crc.crc32(0, body))
+  body
 }
 
-fn unseal(frame: [u8]) -> Packet? {
-  checksum_at = frame.size - 4
+fn unseal(frame: [u8]) -> [u8]? {
+  checksum_at = frame.size - checksum_size
   checksum = try frame.le32(checksum_at)
   body = frame[..checksum_at]
-  if crc.crc32(0, body) == checksum { bytes.try_decode<Packet>(body) } else { none }
+  if crc.crc32(0, body) == checksum { body } else { none }
 }

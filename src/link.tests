@@ -3,6 +3,13 @@ import ./planner { State }
 
 fn vote(checkpoint: Size) -> Message { Message { checkpoint, content: :vote(State { fuel: 7 }) } }
 
+fn vote_enclosing(checkpoint: Size, count: Size) -> Message {
+  Message {
+    ..vote(checkpoint),
+    enclosed: List.filled_by(count, fuel => State { clock: checkpoint, fuel }),
+  }
+}
+
 fn history(checkpoint: Size, states: List<State>) -> Message {
   Message { checkpoint, content: :history(states) }
 }
@@ -31,9 +38,21 @@ test "a vote's frame keeps its size" {
   expect frame_from(edit sender, 0).size == 42
 }
 
+test "the states that a vote encloses don't put off its retry" {
+  var bare = Link.new(1), laden = Link.new(1)
+  for number in 0..each(1..=40) {
+    bare.queue(vote(number))
+    laden.queue(vote_enclosing(number, 100))
+  }
+
+  expect frame_from(edit laden, 0).size > frame_from(edit bare, 0).size + retry_bytes_per_tick
+  expect laden.due_at() == bare.due_at()
+}
+
 test "a frame with any one bit flipped, or cut short, is ignored" {
   var sender = Link.new(10), receiver = Link.new(10)
-  sender.queue(vote(0))
+  message = vote_enclosing(0, each(0, 2))
+  sender.queue(message)
   frame = frame_from(edit sender, 0)
   for at in 0..frame.size {
     expect receiver.accept(frame[..at]).is_empty()
@@ -44,7 +63,7 @@ test "a frame with any one bit flipped, or cut short, is ignored" {
     }
   }
 
-  expect receiver.accept(frame) == [vote(0)]
+  expect receiver.accept(frame) == [message]
 }
 
 test "a long history with a bit flipped is ignored too" (choice: u32) {
@@ -88,7 +107,8 @@ test "each end gets the other's messages once and in order" (events: List<Event>
     now += 1
     match event {
       :queue(end, count) => for _ in 0..count {
-        message = vote(queued[Int(end)].size)
+        number = queued[Int(end)].size
+        message = vote_enclosing(number, number % 3)
         queued[Int(end)].push(message)
         links[Int(end)].queue(message)
       }

@@ -22,7 +22,12 @@ pub type Interval = Int where it >= 1
 
 // Checkpoints are numbered from 0. All replicas have the same log and interval, so a number stands
 // for the same log position on each.
-pub data Message { checkpoint: Size, content: Content }
+pub data Message {
+  checkpoint: Size,
+  content: Content,
+  // With a vote, the voter's state after each command of the interval whose plan was asked for.
+  enclosed: List<State> = [],
+}
 
 pub type Content =
   | vote(State)

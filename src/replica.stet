@@ -10,10 +10,14 @@
 //
 // In an audit it also sends its history with each vote. That's a kind of message of its own, which
 // starts no search, so that everything above happens just as it would without the audit.
+//
+// A vote encloses the voter's states after the commands whose plans were asked for. Such a plan is
+// released with its checkpoint's, or as soon after as two of those states match.
 import ./ballot { ReplicaId }
 import ./checkpoint { Checkpoint }
 import ./history { Histories }
 import ./planner { Command, State }
+import ./requests { Requests }
 
 part proofs/agreement
 
@@ -108,12 +112,14 @@ pub type Replica {
     }
   }
 
-// There's a checkpoint after every `interval` commands, and one at the end of the log.
+// There's a checkpoint after every `interval` commands, and one at the end of the log. `asked` has
+// the positions of the other plans to release.
 pub fn Replica.new(
   id: ReplicaId,
   log: Frozen<List<Command>>,
   interval: Interval,
   is_auditing: Bool = false,
+  asked: Set<Size> = Set(),
 ) -> Replica {
   claim not result.is_holding_a_plan()
   claim result.id == id and result.log == log
@@ -132,7 +138,11 @@ pub fn Replica.new(
   var checkpoints = List<Checkpoint>()
   for start in 0..log.size by interval {
     end = start + min(interval, log.size - start)
-    checkpoints.push(Checkpoint { histories: Histories.new(start, end), is_auditing })
+    checkpoints.push(Checkpoint {
+      histories: Histories.new(start, end),
+      requests: Requests.new(asked, start, end),
+      is_auditing,
+    })
   }
 
   Replica { id, log, checkpoints }
@@ -206,10 +216,12 @@ pub fn Replica.step(edit self, memory: fn(Size, State) -> State) -> List<Message
   if position != @checkpoints[number].position() { return [] }
 
   vote = @state
+  start = @checkpoints[number].histories.start
+  enclosed = @checkpoints[number].requests.positions.map(asked => @trail[asked - start - 1])
   @checkpoints[number].histories.add(@id, replace(edit @trail, []))
-  @checkpoints[number].ballot.cast(@id, vote)
+  @checkpoints[number].cast(@id, vote, enclosed)
   @release_if_agreed()
-  var messages: List<Message> = [Message { checkpoint: number, content: :vote(vote) }]
+  var messages: List<Message> = [Message { checkpoint: number, content: :vote(vote), enclosed }]
   messages.append(@pass_on_votes_if_needed(number))
   messages.append(@share_history_if_needed(number))
   if @checkpoints[number].is_auditing { messages.push(@audit_message(number)) }
@@ -288,7 +300,7 @@ pub fn Replica.receive(edit self, sender: ReplicaId, take message: Message) -> L
   number = message.checkpoint
   if sender == @id or number >= @checkpoints.size { return [] }
   match take message.content {
-    :vote(state) => @checkpoints[number].ballot.cast(sender, state)
+    :vote(state) => @checkpoints[number].cast(sender, state, take message.enclosed)
     :history(states) => {
       @checkpoints[number].histories.add(sender, states)
       @checkpoints[number].is_peer_searching = true
@@ -300,7 +312,7 @@ pub fn Replica.receive(edit self, sender: ReplicaId, take message: Message) -> L
 
     // Its own vote comes back too, since every message goes to both peers.
     :passed_on_vote(voter, state) => if voter != @id {
-      @checkpoints[number].ballot.cast(voter, state)
+      @checkpoints[number].cast(voter, state, take message.enclosed)
     }
   }
 
@@ -322,7 +334,8 @@ fn Replica.pass_on_votes_if_needed(edit self, number: Size) -> List<Message> {
   (one, other) = @id.peers()
   [one, other].map(voter => {
     state = ballot.vote(voter) else panic("all three have voted")
-    Message { checkpoint: number, content: :passed_on_vote(voter, state) }
+    enclosed = checkpoint.requests.enclosure(voter)
+    Message { checkpoint: number, content: :passed_on_vote(voter, state), enclosed }
   })
 }
 
@@ -349,6 +362,11 @@ fn Replica.release_if_agreed(edit self) {
   :agreed(plan) = @checkpoints[@released.size].ballot.verdict() else return
   @released.push(plan)
   @state = plan  // This restores an outvoted replica, and changes nothing on the other two.
+}
+
+// The plan after the command at `requests.positions[index]` of a checkpoint, once it's released.
+pub fn Replica.asked_plan(self, number: Size, index: Size) -> State? {
+  if number < @released.size { @checkpoints[number].requests.agreed_state(index) } else { none }
 }
 
 pub fn Replica.was_restored_at(self, number: Size) -> Bool {

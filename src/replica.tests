@@ -245,3 +245,72 @@ test "an audit's history is compared though the votes match, and gets no answer"
   expect a.receive(:b, vote(0, fuel(20))).is_empty()
   expect a.checkpoints[0].diagnose()?.earliest.values == [10, 11, none]
 }
+
+// Three commands and one checkpoint, with the plans after the first two asked for.
+fn asked_replica(id: ReplicaId) -> Replica {
+  log = Frozen.of(List.filled(3, Command { action: :load, amount: 10 }))
+  Replica.new(id, log, 3, asked: Set.of([2, 1]))
+}
+
+fn enclosing(message: Message, levels: [Int]) -> Message {
+  Message { ..message, enclosed: levels.map(grams => fuel(grams)) }
+}
+
+fn asked_fuel(replica: Replica) -> List<Int?> {
+  [0, 1].map(index => replica.asked_plan(0, index)?.fuel)
+}
+
+test "each command that's asked for belongs to the interval that it's in" {
+  log = Frozen.of(List.filled(7, Command { action: :load, amount: 10 }))
+  made = Replica.new(:a, log, 2, asked: Set.of([7, 2, 3, 1]))
+  expect made.checkpoints.map(checkpoint => checkpoint.requests.positions) == [[1, 2], [3], [], [7]]
+}
+
+test "a plan that's asked for is released with its checkpoint's" {
+  var a = asked_replica(:a)
+  expect run(edit a) == [enclosing(vote(0, fuel(30)), [10, 20])]
+  expect asked_fuel(a) == [none, none]
+
+  _ = a.receive(:b, enclosing(vote(0, fuel(30)), [10, 20]))
+  expect asked_fuel(a) == [10, 20]
+}
+
+test "states that match release nothing while the votes differ" {
+  var a = asked_replica(:a)
+  _ = run(edit a)
+  _ = a.receive(:b, enclosing(vote(0, fuel(31)), [10, 20]))
+  expect asked_fuel(a) == [none, none]
+
+  _ = a.receive(:c, enclosing(vote(0, fuel(32)), [10, 20]))
+  expect a.status() == :halted and asked_fuel(a) == [none, none]
+}
+
+test "where the two that match saved different states, the third's decides" {
+  var a = asked_replica(:a)
+  _ = run(edit a)
+  _ = a.receive(:b, enclosing(vote(0, fuel(30)), [11, 20]))
+  expect a.released == [fuel(30)] and asked_fuel(a) == [none, 20]
+
+  (third, plan) = each((10, some(10)), (11, some(11)), (12, none))
+  _ = a.receive(:c, enclosing(vote(0, fuel(each(30, 99))), [third, 99]))
+  expect a.status() == :finished and asked_fuel(a) == [plan, 20]
+}
+
+test "only the states in a peer's first vote count" {
+  var a = asked_replica(:a)
+  _ = run(edit a)
+  _ = a.receive(:b, enclosing(vote(0, fuel(30)), [11, 21]))
+  _ = a.receive(:b, enclosing(vote(0, fuel(30)), [10, 21]))
+  _ = a.receive(:c, enclosing(passed_on(0, each(:a, :b), fuel(30)), [11, 21]))
+  expect asked_fuel(a) == [none, none]
+}
+
+test "a vote is passed on with the states that it enclosed" {
+  var a = asked_replica(:a), b = asked_replica(:b)
+  from_a = run(edit a, error: 1)[0]
+  var from_b = run(edit b)
+  _ = b.receive(:c, enclosing(vote(0, fuel(30)), [10, 29]))
+  from_b.append(b.receive(:a, from_a))
+  for message in from_b { _ = a.receive(:b, message) }
+  expect a.was_restored_at(0) and asked_fuel(a) == [10, none] and asked_fuel(b) == [10, none]
+}

@@ -108,21 +108,54 @@ fn best_of(diagnoses: [Diagnosis]) -> Diagnosis? {
   })
 }
 
+// A command whose plan was asked for, and that plan if any replica released it.
+pub data AskedPlan { position: Size, plan: State? }
+
+// Returns them in rising order, including those after a halt or a stall.
+pub fn asked_plans(replicas: [Replica]) -> List<AskedPlan> {
+  var asked = List<AskedPlan>()
+  for number, checkpoint in replicas[0].checkpoints {
+    for index, position in checkpoint.requests.positions {
+      plans = replicas.filter_map(each_replica => each_replica.asked_plan(number, index))
+      asked.push(AskedPlan { position, plan: plans.first() })
+    }
+  }
+
+  asked
+}
+
 // The positions of the released plans that a fault-free run wouldn't give. That takes two replicas
 // in the same wrong state, and only the simulator can see it.
 pub fn wrong_plans(findings: [Finding], log: [Command]) -> List<Size> {
-  var wrong = List<Size>(), state = State {}, position: Size = 0
+  var wrong = List<Size>(), right = FaultFreeRun {}
   for finding in findings {
     plan = finding.plan else break
-    for command in log[position..finding.position] {
-      state.apply(command) catch _ { panic("the log was checked when it was read") }
-    }
-
-    position = finding.position
-    if plan != state { wrong.push(position) }
+    if plan != right.advance_to(finding.position, log) { wrong.push(finding.position) }
   }
 
   wrong
+}
+
+// The same for the plans that were asked for.
+pub fn wrong_asked_plans(asked: [AskedPlan], log: [Command]) -> List<Size> {
+  var wrong = List<Size>(), right = FaultFreeRun {}
+  for answer in asked {
+    plan = answer.plan else continue
+    if plan != right.advance_to(answer.position, log) { wrong.push(answer.position) }
+  }
+
+  wrong
+}
+
+type FaultFreeRun { state: State = State {}, position: Size = 0 }
+
+fn FaultFreeRun.advance_to(edit self, position: Size, log: [Command]) -> State {
+  for command in log[@position..position] {
+    @state.apply(command) catch _ { panic("the log was checked when it was read") }
+  }
+
+  @position = position
+  @state
 }
 
 spec fn Finding.sums_up(self, replicas: [Replica], number: Int) -> Bool {

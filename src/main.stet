@@ -14,6 +14,7 @@ import ./simulation { Scenario }
 data Options {
   log: cli.File?,  // the command log, or else standard input
   interval: Interval = 4,  // hold a checkpoint after every N commands
+  asked: List<Int>,  // release the plan after this command too
   flips: List<Flip>,  // flip a bit of clock, dry_mass, fuel, exhaust_speed, delta_v or last_burn
   random_flips: u16 = 0,  // flip N more bits, chosen at random
   stuck_bits: List<StuckBit>,  // force a bit to 0 or 1, from a command on
@@ -29,6 +30,7 @@ data Options {
 
 Options is cli.Cli {
   log as "LOG",
+  asked as "--plan-at COMMAND",
   flips as "--flip REPLICA:COMMAND:FIELD:BIT",
   stuck_bits as "--stuck REPLICA:COMMAND:FIELD:BIT:VALUE",
   loss as "--loss PERCENT",
@@ -38,8 +40,9 @@ Options is cli.Cli {
   outages as "--outage REPLICA:START[-END]"
 }
 
-// Says what's wrong with the first memory error that can't be injected, if there is one.
-fn Options.bad_injection(self, log_size: Size) -> Text? {
+// Says what's wrong with the first memory error that can't be injected, or plan that can't be asked
+// for, if there is one.
+fn Options.bad_option(self, log_size: Size) -> Text? {
   numbering = "the log's commands are numbered 1 to {log_size}"
   for flip in @flips {
     if not (1 <= flip.position <= log_size) { return "--flip {flip}: {numbering}" }
@@ -50,6 +53,10 @@ fn Options.bad_injection(self, log_size: Size) -> Text? {
     if @stuck_bits[..index].first_where(other => other.is_same_bit(stuck)) is some(earlier) {
       return "--stuck {stuck}: that bit is already stuck, by --stuck {earlier}"
     }
+  }
+
+  for position in @asked {
+    if not (1 <= position <= log_size) { return "--plan-at {position}: {numbering}" }
   }
 
   none
@@ -75,6 +82,7 @@ fn Options.scenario(self, take log: List<Command>) -> Scenario {
     conditions,
     seed: @seed,
     is_auditing: @audit,
+    asked: Set.of(@asked.map(position => Size(position))),
   }
 }
 
@@ -83,17 +91,17 @@ fn read_text(file: cli.File?) -> Text { io.reader_or_stdin(file?.path()).read_al
 fn reject(message: Str) -> u8 { io.report(2, "drift: {system.unquoted_line(message)}") }
 
 table exit_code(outcome: Outcome) -> u8 {
-  :all_released       => 0
-  :halted or :stalled => 1
-  :wrong_plan         => 3
-  :failing_replica    => 4
+  :all_released                         => 0
+  :halted or :stalled or :plan_withheld => 1
+  :wrong_plan                           => 3
+  :failing_replica                      => 4
 }
 
 fn main() -> u8 {
   options = cli.read<Options>("drift") catch e { return cli.report(e) }
   text = read_text(options.log) catch e { return reject("{e}") }
   commands = command_log.parse(text) catch e { return reject(e.message()) }
-  if options.bad_injection(commands.size) is some(message) { return reject(message) }
+  if options.bad_option(commands.size) is some(message) { return reject(message) }
 
   scenario = options.scenario(commands)
   summary = report.of(simulation.run(scenario), scenario.log, is_brief: options.brief)

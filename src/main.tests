@@ -601,3 +601,130 @@ test "two machines with the same error make the healthy one slip, and the exit c
     expect result.exit_code == 3 and result.stdout.contains("FAILING: bit 63 of fuel")
   })
 }
+
+fn expect_brief(options: Str, exit_code: u8, lines: Str) {
+  expect run_command("log --brief {options}") == CommandResult { exit_code, stdout: "{lines}\n" }
+}
+
+const chosen = """
+  Plan after command 1: clock=0 dry_mass=1200000 fuel=0 exhaust_speed=0 delta_v=0 last_burn=0
+  Plan after command 5: clock=18900 dry_mass=1200000 fuel=570588 exhaust_speed=3100000 delta_v=600000 last_burn=379412
+  Plan after command 9: clock=129900 dry_mass=1200000 fuel=132253 exhaust_speed=3100000 delta_v=1480000 last_burn=149794
+  Plan after command 12: clock=172900 dry_mass=1200000 fuel=125005 exhaust_speed=2200000 delta_v=1492000 last_burn=7248
+  Result: 3 of 3 plans released
+  """
+
+test "each command that's asked for gets one line, in rising order" with scenarios {
+  options = "--plan-at 9 --plan-at 5 --plan-at 12 --plan-at 5 --plan-at 1"
+  with_tool(() => { expect_brief(options, 0, chosen) })
+}
+
+const chosen_after_repair = """
+  Checkpoint at command 8: released, B and C match
+    plan: clock=129900 dry_mass=1200000 fuel=282047 exhaust_speed=3100000 delta_v=1150000 last_burn=288541
+    first difference since command 4: command 5 (burn 600000), field fuel
+      A=570580 B=570588 C=570588
+    A was outvoted, and restored
+  Plan after command 5: clock=18900 dry_mass=1200000 fuel=570588 exhaust_speed=3100000 delta_v=600000 last_burn=379412
+  Plan after command 7: clock=65900 dry_mass=1200000 fuel=282047 exhaust_speed=3100000 delta_v=1150000 last_burn=288541
+  Result: 3 of 3 plans released
+  """
+
+test "the plan after a command isn't the outvoted replica's" with scenarios {
+  options = "--flip A:5:fuel:3 --loss 20 --delay 5 --plan-at 5 --plan-at 7"
+  with_tool(() => { expect_brief(options, 0, chosen_after_repair) })
+}
+
+const chosen_at_halt = """
+  Checkpoint at command 8: HALTED, all three replicas differ, so none is blamed
+    first difference since command 4: command 5 (burn 600000), field fuel
+      A=570580 B=570588 C=570588
+  Plan after command 2: clock=0 dry_mass=1200000 fuel=950000 exhaust_speed=0 delta_v=0 last_burn=0
+  Plan after command 7: not released
+  Plan after command 9: not released
+  Result: 1 of 3 plans released
+  """
+
+test "no plan is given in or after an interval that halted" with scenarios {
+  options = "--flip A:5:fuel:3 --flip C:7:clock:0 --plan-at 2 --plan-at 7 --plan-at 9"
+  with_tool(() => { expect_brief(options, 1, chosen_at_halt) })
+}
+
+const chosen_at_stall = """
+  Checkpoint at command 4: released, A and B match
+    plan: clock=18900 dry_mass=1200000 fuel=950000 exhaust_speed=3100000 delta_v=0 last_burn=0
+    no vote arrived from C
+  Checkpoint at command 8: released, A and B match
+    plan: clock=129900 dry_mass=1200000 fuel=282047 exhaust_speed=3100000 delta_v=1150000 last_burn=288541
+    no vote arrived from C
+  Checkpoint at command 12: STALLED, two replicas differ, so neither is blamed
+    no vote arrived from C
+    first difference since command 8: command 9 (burn 330000), field fuel
+      A=132245 B=132253
+      C's history didn't reach this search, and might differ earlier
+  Plan after command 5: clock=18900 dry_mass=1200000 fuel=570588 exhaust_speed=3100000 delta_v=600000 last_burn=379412
+  Plan after command 11: not released
+  Result: 2 of 3 plans released
+  """
+
+test "no plan is given in an interval that stalled" with scenarios {
+  options = "--flip A:9:fuel:3 --outage C:0 --plan-at 5 --plan-at 11"
+  with_tool(() => { expect_brief(options, 1, chosen_at_stall) })
+}
+
+const chosen_wrong = """
+  Checkpoint at command 12: released, A and B match
+    plan: clock=172900 dry_mass=1200000 fuel=124997 exhaust_speed=2200000 delta_v=1492000 last_burn=7248
+    WARNING: this plan is wrong
+    first difference since command 8: command 9 (burn 330000), field fuel
+      A=132245 B=132245 C=132253
+    C was outvoted, and restored
+  Plan after command 8: clock=129900 dry_mass=1200000 fuel=282047 exhaust_speed=3100000 delta_v=1150000 last_burn=288541
+  Plan after command 9: clock=129900 dry_mass=1200000 fuel=132245 exhaust_speed=3100000 delta_v=1480000 last_burn=149794
+    WARNING: this plan is wrong
+  Plan after command 12: clock=172900 dry_mass=1200000 fuel=124997 exhaust_speed=2200000 delta_v=1492000 last_burn=7248
+    WARNING: this plan is wrong
+  Result: 3 of 3 plans released
+  WARNING: 2 wrong plans released, the first at command 9. Two replicas reached the same wrong state, which no vote can catch.
+  """
+
+test "each command with a wrong plan is marked, and counted once" with scenarios {
+  options = "--flip A:9:fuel:3 --flip B:9:fuel:3 --plan-at 8 --plan-at 9 --plan-at 12"
+  with_tool(() => { expect_brief(options, 3, chosen_wrong) })
+}
+
+const chosen_in_audit = """
+  Checkpoint at command 6: released, A and C match
+    plan: clock=65900 dry_mass=1200000 fuel=570588 exhaust_speed=3100000 delta_v=600000 last_burn=379412
+    first difference since the start: command 2 (load 950000), field clock
+      A=0 B=1099511627776 C=0
+    B was outvoted, and restored
+    B slipped at command 2 (load 950000): clock=1099511627776, not 0
+  Checkpoint at command 12: released, A and C match
+    plan: clock=172900 dry_mass=1200000 fuel=125005 exhaust_speed=2200000 delta_v=1492000 last_burn=7248
+    first difference since command 6: command 7 (burn 550000), field clock
+      A=65900 B=1099511693676 C=65900
+    B was outvoted, and restored
+    B slipped at command 7 (burn 550000): clock=1099511693676, not 65900
+  Plan after command 7: clock=65900 dry_mass=1200000 fuel=282047 exhaust_speed=3100000 delta_v=1150000 last_burn=288541
+  Intervals audited: 2 of 2
+    A: slipped 0, outvoted 0
+    B: slipped 2, outvoted 2
+      FAILING: bit 40 of clock looks stuck at 1 since command 2
+    C: slipped 0, outvoted 0
+  Result: 2 of 2 plans released
+  """
+
+test "the plans that are asked for come before the tally, which doesn't count them" with scenarios {
+  options = "--audit --interval 6 --stuck B:2:clock:40:1 --plan-at 7"
+  with_tool(() => { expect_brief(options, 4, chosen_in_audit) })
+}
+
+test "anything but the number of a command is refused as --plan-at" with scenarios {
+  value = each("13", "0", "-1", "five", "1.5", "5,6", "99999999999999999999", "")
+  with_tool(() => {
+    result = run_command("log --plan-at 5 --plan-at {value}")
+    expect result.exit_code == 2 and result.stdout == ""
+    expect result.stderr.starts_with("drift: --plan-at")
+  })
+}

@@ -52,6 +52,8 @@ pub data Round {
   // Each replica's state after each command.
   histories: List<List<Row>>,
   fault_free: Row,
+  // A fault-free planner's state after each command.
+  fault_free_history: List<Row> = [],
   is_auditing: Bool,
 }
 
@@ -66,6 +68,17 @@ pub fn Round.plan(self) -> Row? {
   votes = @votes()
   if votes[0] == votes[1] or votes[0] == votes[2] { return votes[0] }
   if votes[1] == votes[2] { votes[1] } else { none }
+}
+
+// The state that two of these replicas saved after a command, if this round has a plan.
+pub fn Round.plan_after(self, position: Int, heard: [Int]) -> Row? {
+  if @plan() is none { return none }
+  rows = heard.map(who => @histories[who][position - @start - 1])
+  rows.first_where(row => rows.count(other => other == row) >= 2)
+}
+
+pub fn Round.fault_free_at(self, position: Int) -> Row {
+  @fault_free_history[position - @start - 1]
 }
 
 // The first place at which these replicas' histories differ.
@@ -135,6 +148,7 @@ pub fn rounds(scenario: Scenario) -> List<Round> {
   for command in scenario.log {
     round.position += 1
     round.fault_free = after(round.fault_free, command) else panic("the log can't be flown")
+    round.fault_free_history.push(round.fault_free)
     for edit state in states { state = after(state, command) else state }
     for flip in scenario.flips.filter(flip => flip.position == round.position) {
       states[Int(flip.replica)][column_of(flip.field)] ^= mask_of(flip.bit)
@@ -151,7 +165,12 @@ pub fn rounds(scenario: Scenario) -> List<Round> {
     found.push(round)
     plan = round.plan() else break
     states = [plan, plan, plan]
-    round = Round { ..round, start: round.position, histories: [[], [], []] }
+    round = Round {
+      ..round,
+      start: round.position,
+      histories: [[], [], []],
+      fault_free_history: [],
+    }
   }
 
   found
@@ -219,7 +238,12 @@ pub fn random_scenario(edit rng: random.Rng) -> Scenario {
     conditions,
     seed: rng.below(1_000_000),
     is_auditing: rng.chance(0.5),
+    asked: if rng.chance(0.5) { Set() } else { random_positions(edit rng, log.size) },
   }
+}
+
+pub fn random_positions(edit rng: random.Rng, log_size: Size) -> Set<Size> {
+  Set.of(List.filled_by(rng.between(1, 2 * log_size), _ => Size(rng.between(1, log_size))))
 }
 
 fn random_flip(edit rng: random.Rng, log_size: Size, is_tiny: Bool) -> Flip {

@@ -1,24 +1,33 @@
 // Words a run's findings for the person who ran it.
 import ./ballot { Ballot, ReplicaId }
 import ./checkpoint { Diagnosis }
-import ./findings { Finding }
+import ./findings { AskedPlan, Finding }
 import ./history { Difference, Slip }
 import ./memory { Strike, StuckBit }
 import ./planner { Command, Field, State }
 import ./simulation { Run }
 import ./tally { Tally }
 
-pub type Outcome = all_released | failing_replica | halted | stalled | wrong_plan
+// `plan_withheld` is when every checkpoint's plan was released, but not every plan that was asked
+// for.
+pub type Outcome = all_released | failing_replica | plan_withheld | halted | stalled | wrong_plan
 
 pub data Report { text: Text, outcome: Outcome }
 
+const wrong_plan_line = "  WARNING: this plan is wrong\n"
+
 pub fn of(run: Run, log: [Command], is_brief: Bool = false) -> Report {
   found = findings.collect(run.replicas)
-  wrong = Set.of(findings.wrong_plans(found, log))
+  asked = findings.asked_plans(run.replicas)
+  wrong = Set.of(findings.wrong_plans(found, log) + findings.wrong_asked_plans(asked, log))
   var text = ""
   if not is_brief { text.add(injection_lines(run)) }
   for finding in found {
     text.add(checkpoint_lines(finding, log, is_wrong: wrong.has(finding.position), is_brief))
+  }
+
+  for answer in asked {
+    text.add(asked_plan_lines(answer, is_wrong: wrong.has(answer.position)))
   }
 
   if not is_brief { text.add("\n{network_line(run)}") }
@@ -42,6 +51,7 @@ pub fn of(run: Run, log: [Command], is_brief: Bool = false) -> Report {
   }
 
   if released == total {
+    if asked.any(answer => answer.plan is none) { return Report { text, outcome: :plan_withheld } }
     return Report { text, outcome: if is_any_failing { :failing_replica } else { :all_released } }
   }
 
@@ -91,10 +101,15 @@ fn checkpoint_lines(
   text + remarks
 }
 
+fn asked_plan_lines(answer: AskedPlan, is_wrong: Bool) -> Text {
+  plan = answer.plan.map(state => fields(state)) else "not released"
+  "Plan after command {answer.position}: {plan}\n" + if is_wrong { wrong_plan_line } else { "" }
+}
+
 fn remark_lines(finding: Finding, log: [Command], is_wrong: Bool) -> Text {
   ballot = finding.ballot
   var text = ""
-  if is_wrong { text.add("  WARNING: this plan is wrong\n") }
+  if is_wrong { text.add(wrong_plan_line) }
   if ballot.vote_count() == 2 { text.add(missing_vote_line(finding)) }
 
   if finding.diagnosis is some(diagnosis) {

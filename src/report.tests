@@ -215,7 +215,9 @@ test "just the plans that a fault-free run wouldn't give are marked as wrong" (s
     }
 
     text = of(simulation.run(scenario), scenario.log).text
-    marks = text.split_text("Checkpoint at").map(lines => lines.contains("this plan is wrong"))
+    (checkpoints, _) = text.cut_text("Plan after")
+    marks =
+      checkpoints.split_text("Checkpoint at").map(lines => lines.contains("this plan is wrong"))
     rounds = model.rounds(scenario)
     expect marks[1..]
       == rounds.map(round => round.plan() is some(plan) and plan != round.fault_free)

@@ -16,6 +16,8 @@ pub data Scenario {
   conditions: Conditions = Conditions {},
   seed: Int = 1,
   is_auditing: Bool = false,
+  // The positions whose plans are asked for, besides the checkpoints'.
+  asked: Set<Size> = Set(),
 }
 
 // How a run ended. `replicas` are A, B and C, in that order.
@@ -30,8 +32,9 @@ pub data Run {
 
 pub fn run(scenario: Scenario) -> Run {
   log = Frozen.of(scenario.log)
-  var replicas =
-    ReplicaId.all.map(id => Replica.new(id, log, scenario.interval, scenario.is_auditing))
+  var replicas = ReplicaId.all.map(
+    id => Replica.new(id, log, scenario.interval, scenario.is_auditing, scenario.asked)
+  )
   var memory = Memory.new(scenario.flips, scenario.stuck_bits)
   var voting = Channel.new(scenario.conditions, random.new(scenario.seed))
 

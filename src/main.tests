@@ -720,6 +720,63 @@ test "the plans that are asked for come before the tally, which doesn't count th
   with_tool(() => { expect_brief(options, 4, chosen_in_audit) })
 }
 
+const after_first_burn =
+  "Plan after command 5: clock=18900 dry_mass=1200000 fuel=570588 exhaust_speed=3100000 "
+    + "delta_v=600000 last_burn=379412"
+
+test "the plans that are asked for follow the last checkpoint's lines" with scenarios {
+  with_tool(() => {
+    expect run_command("log --flip B:6:fuel:12 --loss 20 --delay 5 --plan-at 5").stdout
+      == repaired.replace("\n\nNetwork", "\n{after_first_burn}\n\nNetwork") + "\n"
+  })
+}
+
+// The burn at command 7 overwrites last_burn, so all three match at command 8.
+test "an error that's overwritten before the checkpoint doesn't get into a plan" with scenarios {
+  options = "--flip {each("A", "B", "C")}:5:last_burn:0 --plan-at 5"
+  with_tool(() => {
+    expect_brief(options, 0, "{after_first_burn}\nResult: 3 of 3 plans released")
+  })
+}
+
+// Checks the exit code, and the lines about the plans that were asked for.
+fn expect_asked(options: Str, exit_code: u8, answers: [Str]) {
+  result = run_command("log {options}")
+  expect result.exit_code == exit_code and result.stdout.contains("3 of 3 plans released")
+  expect result.stdout.lines().filter(line => line.starts_with("Plan after")) == answers
+}
+
+test "a replica that's outvoted later still settles an earlier plan" with scenarios {
+  with_tool(() => {
+    expect_asked("--flip A:5:last_burn:0 --flip C:6:fuel:0 --plan-at 5", 0, [after_first_burn])
+  })
+}
+
+test "a plan that no two replicas are known to share isn't released" with scenarios {
+  faults = each("--outage C:0", "--flip B:5:last_burn:1", "--flip C:5:fuel:0")
+  with_tool(() => {
+    expect_asked("--flip A:5:last_burn:0 {faults} --plan-at 5", 1, [
+      "Plan after command 5: not released",
+    ])
+  })
+}
+
+test "a wrong plan is counted though every checkpoint's is right" with scenarios {
+  with_tool(() => {
+    faults = "--flip A:5:last_burn:0 --flip B:5:last_burn:0 --flip A:6:last_burn:1"
+    expect_brief(
+      "{faults} --plan-at 6 --plan-at 5",
+      3,
+      after_first_burn.replace("379412", "379413")
+        + "\n  WARNING: this plan is wrong\n"
+        + "Plan after command 6: not released\n"
+        + "Result: 3 of 3 plans released\n"
+        + "WARNING: 1 wrong plan released, the first at command 5. "
+        + "Two replicas reached the same wrong state, which no vote can catch.",
+    )
+  })
+}
+
 test "anything but the number of a command is refused as --plan-at" with scenarios {
   value = each("13", "0", "-1", "five", "1.5", "5,6", "99999999999999999999", "")
   with_tool(() => {

@@ -1,6 +1,6 @@
 import random
 import ./memory { Flip }
-import ./model { cut_off_for_good, random_scenario }
+import ./model { cut_off_for_good, random_positions, random_scenario }
 import ./network { Conditions, Outage }
 import ./replica { Replica }
 import ./simulation { Scenario }
@@ -250,4 +250,48 @@ test "a brief report only leaves lines out" (seed: Int) {
     (full, brief) = (of(run, scenario.log), of(run, scenario.log, is_brief: true))
     expect brief.text == shortened(full.text) and brief.outcome == full.outcome
   }
+}
+
+fn without_closing_warning(text: Str) -> Text {
+  text.lines().filter(line => not line.starts_with("WARNING")).join("\n")
+}
+
+// Checks a run against the same one with no plans asked for.
+fn expect_only_plans_added(scenario: Scenario) {
+  plain = of(simulation.run(Scenario { ..scenario, asked: Set() }), scenario.log).text
+  text = of(simulation.run(scenario), scenario.log).text
+  (checkpoints, some(rest)) = text.cut_text("Plan after") else panic("a plan was asked for")
+  (_, some(ending)) = rest.cut_text("\n\n") else panic("the network's line follows")
+  expect without_closing_warning("{checkpoints}\n{ending}") == without_closing_warning(plain)
+
+  lines = text.lines()
+  for index, line in lines {
+    (digits, _) = (line.strip_prefix("Checkpoint at command ") else continue).cut(':')
+    if not scenario.asked.has(Size(digits.to_int() else panic("it's a position"))) { continue }
+    plan = lines[index + 1].strip_prefix("  plan: ") else "not released"
+    expect lines.has("Plan after command {digits}: {plan}")
+  }
+}
+
+test "asking changes no other line but the warning, and a checkpoint's command gets its plan" (
+  seed: Int,
+) {
+  var rng = random.new(seed)
+  for _ in 0..10 {
+    var scenario = random_scenario(edit rng)
+    for _ in 0..rng.below(3) { _ = cut_off_for_good(edit scenario, edit rng) }
+    scenario.asked = random_positions(edit rng, scenario.log.size)
+    expect_only_plans_added(scenario)
+  }
+}
+
+test "no vote is held up by the many states that it encloses" {
+  expect_only_plans_added(Scenario {
+    log: List.filled(500, Command { action: :load, amount: 1_000_000_000_000 }),
+    interval: 100,
+    flips: [flip(:a, 150, :fuel)],
+    conditions: Conditions { loss: 40, damage: 20, outages: [cut_off(:c, 320)] },
+    seed: each(0..10),
+    asked: Set.of(List.filled_by(500, index => Size(index + 1))),
+  })
 }

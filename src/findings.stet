@@ -115,7 +115,7 @@ pub data AskedPlan { position: Size, plan: State? }
 pub fn asked_plans(replicas: [Replica]) -> List<AskedPlan> {
   var asked = List<AskedPlan>()
   for number, checkpoint in replicas[0].checkpoints {
-    for index, position in checkpoint.requests.positions {
+    for index, position in checkpoint.requests.positions() {
       plans = replicas.filter_map(each_replica => each_replica.asked_plan(number, index))
       asked.push(AskedPlan { position, plan: plans.first() })
     }

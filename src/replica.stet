@@ -217,7 +217,7 @@ pub fn Replica.step(edit self, memory: fn(Size, State) -> State) -> List<Message
 
   vote = @state
   start = @checkpoints[number].histories.start
-  enclosed = @checkpoints[number].requests.positions.map(asked => @trail[asked - start - 1])
+  enclosed = @checkpoints[number].requests.positions().map(asked => @trail[asked - start - 1])
   @checkpoints[number].histories.add(@id, replace(edit @trail, []))
   @checkpoints[number].cast(@id, vote, enclosed)
   @release_if_agreed()
@@ -364,7 +364,7 @@ fn Replica.release_if_agreed(edit self) {
   @state = plan  // This restores an outvoted replica, and changes nothing on the other two.
 }
 
-// The plan after the command at `requests.positions[index]` of a checkpoint, once it's released.
+// The plan after the command at `requests.positions()[index]` of a checkpoint, once it's released.
 pub fn Replica.asked_plan(self, number: Size, index: Size) -> State? {
   if number < @released.size { @checkpoints[number].requests.agreed_state(index) } else { none }
 }

@@ -3,9 +3,11 @@
 import ./ballot { Ballot, ReplicaId }
 import ./planner { State }
 
-pub type Requests {
-  // In rising order.
-  pub readonly positions: List<Size>,
+// Most intervals have none, and there can be a million intervals, so those take just a word.
+pub type Requests { asked: Box<Asked>? }
+
+data Asked {
+  positions: List<Size>,
   // What each replica's vote enclosed, which is its state at each of those positions.
   enclosures: [List<State>; 3] = [[], [], []],
 }
@@ -17,17 +19,24 @@ pub fn Requests.new(asked: Set<Size>, start: Size, end: Size) -> Requests {
     if asked.has(previous + 1) { positions.push(previous + 1) }
   }
 
-  Requests { positions }
+  Requests { asked: if positions.is_empty() { none } else { Box.of(Asked { positions }) } }
 }
 
-pub fn Requests.enclosure(self, voter: ReplicaId) -> [State] { @enclosures[Int(voter)] }
+// They're in rising order.
+pub fn Requests.positions(self) -> [Size] {
+  if @asked is some(asked) { asked.positions } else { [] }
+}
+
+pub fn Requests.enclosure(self, voter: ReplicaId) -> [State] {
+  if @asked is some(asked) { asked.enclosures[Int(voter)] } else { [] }
+}
 
 pub fn Requests.set_enclosure(edit self, voter: ReplicaId, take states: List<State>) {
-  @enclosures[Int(voter)] = states
+  if edit @asked is some(asked) { asked.enclosures[Int(voter)] = states }
 }
 
-// The state that two replicas saved at `positions[index]`. One replica's word isn't enough, even if
-// it matched at the checkpoint, since a later command may have overwritten its error.
+// The state that two replicas saved at `positions()[index]`. One replica's word isn't enough, even
+// if it matched at the checkpoint, since a later command may have overwritten its error.
 pub fn Requests.agreed_state(self, index: Size) -> State? {
   var ballot = Ballot.new()
   for voter in ReplicaId.all {

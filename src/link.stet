@@ -22,6 +22,12 @@ data Enclosures { states: List<List<State>> }
 Packet is Bytes
 Enclosures is Bytes
 
+// A message's number is never reused, so these decide all that's in a frame.
+data Header { received: Size, first: Size, count: Size }
+
+// `bare_size` is the size that it would have with no enclosures.
+data Frame { header: Header, bytes: List<u8>, bare_size: Size }
+
 // Times are in ticks.
 pub type Link {
   retry_delay: Int,
@@ -30,6 +36,9 @@ pub type Link {
   received: Size = 0,
   owes_acknowledgment: Bool = false,
   retry_at: Int = 0,
+  // The last frame that had enclosures. However large, it may be repeated every few ticks, so it's
+  // encoded only once.
+  laden_frame: Frame? = none,
 }
 
 pub fn Link.new(retry_delay: Int) -> Link { Link { retry_delay } }
@@ -44,7 +53,7 @@ pub fn Link.due_at(self) -> Int? {
 pub fn Link.next_frame(edit self, now: Int) -> List<u8>? {
   if now < (try @due_at()) { return none }
   count = if now >= @retry_at { min(@unacknowledged.size, max_messages_per_packet) } else { 0 }
-  frame = @frame_of(count)
+  frame = @frame_with(Header { received: @received, first: @acknowledged, count })
 
   // Enclosures don't put off a retry, or asking for a plan could change which votes get through.
   if count > 0 {
@@ -55,24 +64,25 @@ pub fn Link.next_frame(edit self, now: Int) -> List<u8>? {
   frame.bytes
 }
 
-// `bare_size` is the size that it would have with no enclosures.
-data Frame { bytes: List<u8>, bare_size: Size }
-
-// The frame with the oldest `count` messages that haven't been acknowledged.
-fn Link.frame_of(self, count: Size) -> Frame {
-  messages = List.filled_by(count, index => {
+// The frame with the oldest `header.count` messages that haven't been acknowledged.
+fn Link.frame_with(edit self, header: Header) -> Frame {
+  if @laden_frame is some(frame) and frame.header == header { return frame }
+  var has_enclosures = false
+  messages = List.filled_by(header.count, index => {
     message = @unacknowledged[index]
+    if not message.enclosed.is_empty() { has_enclosures = true }
     BareMessage { checkpoint: message.checkpoint, content: message.content }
   })
 
-  var body = bytes.encode(Packet { received: @received, first: @acknowledged, messages })
+  var body = bytes.encode(Packet { received: header.received, first: header.first, messages })
   bare_size = body.size + checksum_size
-  states = List.filled_by(count, index => @unacknowledged[index].enclosed)
-  if states.any(enclosed => not enclosed.is_empty()) {
-    bytes.encode_to(Enclosures { states }, edit body)
-  }
+  if not has_enclosures { return Frame { header, bytes: seal(body), bare_size } }
 
-  Frame { bytes: seal(body), bare_size }
+  states = List.filled_by(header.count, index => @unacknowledged[index].enclosed)
+  bytes.encode_to(Enclosures { states }, edit body)
+  frame = Frame { header, bytes: seal(body), bare_size }
+  @laden_frame = frame
+  frame
 }
 
 // Returns the messages in the frame that are new. A damaged frame counts as a lost one.
@@ -90,10 +100,14 @@ pub fn Link.accept(edit self, frame: [u8]) -> List<Message> {
   seen = @received - packet.first
   if seen < 0 or seen >= packet.messages.size { return [] }
   @received = packet.first + packet.messages.size
-  List.filled_by(packet.messages.size - seen, offset => {
-    BareMessage { checkpoint, content } = packet.messages[seen + offset]
-    Message { checkpoint, content, enclosed: enclosures?.states[seen + offset] else [] }
-  })
+  var fresh = List<Message>()
+  for index, bare in take packet.messages {
+    if index < seen { continue }
+    BareMessage { checkpoint, content } = take bare
+    fresh.push(Message { checkpoint, content, enclosed: enclosures?.states[index] else [] })
+  }
+
+  fresh
 }
 
 fn read_frame(frame: [u8]) -> (Packet, Enclosures?)? {

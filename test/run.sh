@@ -71,6 +71,19 @@ expect_exit 0 timeout 60 "$PROGRAM" long --audit --brief --interval 1000000 \
   --flip C:777777:last_burn:3 --outage C:0-2000000
 expect_text out 'C slipped at command 777777 (burn 1): last_burn='
 
+# A thousand plans are asked for. A's error in the first is overwritten before any checkpoint.
+asked=$(awk 'BEGIN { for (n = 999005; n >= 5; n -= 1000) print "--plan-at", n }')
+expect_exit 0 timeout 60 "$PROGRAM" long --brief $asked
+grep '^Plan after' out > plans
+[ "$(grep -c ': clock=' plans)" = 1000 ]
+expect_exit 0 timeout 60 "$PROGRAM" long --brief $asked $faults --flip A:5:last_burn:0 \
+  --interval 1000000
+grep '^Plan after' out | diff plans -
+
+# With C cut off, votes that enclose half of those states are repeated every few ticks.
+expect_exit 0 timeout 60 "$PROGRAM" long --brief $asked --interval 500000 --outage C:0
+grep '^Plan after' out | diff plans -
+
 expect_exit 2 "$PROGRAM" missing
 expect_text err 'no such file or folder'
 

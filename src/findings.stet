@@ -113,6 +113,16 @@ pub data AskedPlan { position: Size, plan: State? }
 
 // Returns them in rising order, including those after a halt or a stall.
 pub fn asked_plans(replicas: [Replica]) -> List<AskedPlan> {
+  claim result.map(answer => answer.position)
+    == replicas[0].checkpoints.flat_map(checkpoint => checkpoint.requests.positions())
+  claim every answer in result {
+    any number, checkpoint in replicas[0].checkpoints {
+      any index, position in checkpoint.requests.positions() {
+        answer.position == position and answer.sums_up(replicas, number, index)
+      }
+    }
+  }
+
   var asked = List<AskedPlan>()
   for number, checkpoint in replicas[0].checkpoints {
     for index, position in checkpoint.requests.positions() {
@@ -156,6 +166,15 @@ fn FaultFreeRun.advance_to(edit self, position: Size, log: [Command]) -> State {
 
   @position = position
   @state
+}
+
+// The plan is one that a replica released, and no release goes unreported.
+spec fn AskedPlan.sums_up(self, replicas: [Replica], number: Size, index: Size) -> Bool {
+  if @plan is none {
+    return every other in replicas { other.asked_plan(number, index) is none }
+  }
+
+  any witness in replicas { witness.asked_plan(number, index) == @plan }
 }
 
 spec fn Finding.sums_up(self, replicas: [Replica], number: Int) -> Bool {

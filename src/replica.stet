@@ -80,6 +80,30 @@ pub type Replica {
       and if number < @released.size { checkpoint.histories.has(@id) }
   }
 
+  // A plan that's asked for belongs to the interval that its command is in.
+  claim every checkpoint in @checkpoints {
+    are_within(
+      checkpoint.requests.positions(),
+      checkpoint.histories.start,
+      checkpoint.histories.end,
+    )
+  }
+
+  // Only a vote encloses states, and its own are those in its history.
+  claim every checkpoint in @checkpoints {
+    (every voter: ReplicaId {
+      if checkpoint.ballot.vote(voter) is none { checkpoint.requests.enclosure(voter).is_empty() }
+    })
+      and if checkpoint.histories.get(@id) is some(states) {
+        are_states_at(
+          checkpoint.requests.enclosure(@id),
+          checkpoint.requests.positions(),
+          states,
+          checkpoint.histories.start,
+        )
+      }
+  }
+
   // The trail is only for an interval that it has yet to finish.
   claim @trail.is_empty()
     or (@checkpoints.get(@released.size) is some(current)
@@ -102,7 +126,7 @@ pub type Replica {
   // A released plan is never changed or taken back.
   claim every method { @released.starts_with(old @released) }
 
-  // Its name, its log and the positions of its checkpoints never change.
+  // Its name, its log and the positions of its checkpoints and of the plans asked for never change.
   claim every method { @id == old @id and @has_schedule_of(old self) }
 
   // An audit is never switched on or off.
@@ -133,6 +157,11 @@ pub fn Replica.new(
   claim every number, checkpoint in result.checkpoints {
     checkpoint.position() == min((number + 1) * interval, log.size)
       and checkpoint.is_auditing == is_auditing
+  }
+
+  claim every checkpoint in result.checkpoints {
+    checkpoint.requests.positions()
+      == requests.between(asked, checkpoint.histories.start, checkpoint.histories.end)
   }
 
   var checkpoints = List<Checkpoint>()
@@ -195,6 +224,9 @@ pub fn Replica.step(edit self, memory: fn(Size, State) -> State) -> List<Message
   claim every message in result { @stands_by(message) }
   claim @has_sent_what_is_due(old self, result)
 
+  // It changes no states that a vote enclosed.
+  claim @keeps_enclosures_of(old self)
+
   // It makes up no history for a peer.
   claim every number, checkpoint in old @checkpoints {
     every owner: ReplicaId {
@@ -254,6 +286,17 @@ pub fn Replica.receive(edit self, sender: ReplicaId, take message: Message) -> L
           and checkpoint.ballot.vote(voter) is none
           and (old message).checkpoint == number
           and @checkpoints[number].ballot.vote(voter) == (old message).vote_of(voter, sender)
+      }
+    }
+  }
+
+  // The states that a vote encloses count with it, and in no other way.
+  claim @keeps_enclosures_of(old self)
+  claim every number, checkpoint in old @checkpoints {
+    every voter: ReplicaId {
+      if @checkpoints[number].ballot.vote(voter) != checkpoint.ballot.vote(voter) {
+        @checkpoints[number].requests.enclosure(voter) == (old message).enclosed
+          or checkpoint.requests.positions().is_empty()
       }
     }
   }
@@ -366,6 +409,11 @@ fn Replica.release_if_agreed(edit self) {
 
 // The plan after the command at `requests.positions()[index]` of a checkpoint, once it's released.
 pub fn Replica.asked_plan(self, number: Size, index: Size) -> State? {
+  claim every plan: State {
+    (result == plan)
+      == (number < @released.size and @checkpoints[number].requests.support(index, plan) >= 2)
+  }
+
   if number < @released.size { @checkpoints[number].requests.agreed_state(index) } else { none }
 }
 
@@ -395,7 +443,30 @@ pub spec fn Replica.has_schedule_of(self, other: Replica) -> Bool {
     and @checkpoints.size == other.checkpoints.size
     and every number, checkpoint in @checkpoints {
       checkpoint.histories.end == other.checkpoints[number].histories.end
+        and checkpoint.requests.positions() == other.checkpoints[number].requests.positions()
     }
+}
+
+spec fn are_within(positions: [Size], start: Int, end: Int) -> Bool {
+  every position in positions { start < position <= end }
+}
+
+// Whether `picked` has just the state at each position, from a history that follows `start`.
+spec fn are_states_at(picked: [State], positions: [Size], history: [State], start: Int) -> Bool {
+  picked.size == positions.size
+    and every index, position in positions { history.get(position - start - 1) == picked[index] }
+}
+
+// Whether each vote that `before` had still has the states that it enclosed.
+pub spec fn Replica.keeps_enclosures_of(self, before: Replica) -> Bool {
+  every number, checkpoint in before.checkpoints {
+    every voter: ReplicaId {
+      if checkpoint.ballot.vote(voter) is not none {
+        @checkpoints.get(number) is some(now)
+          and now.requests.enclosure(voter) == checkpoint.requests.enclosure(voter)
+      }
+    }
+  }
 }
 
 // The state after each command that it has run so far in a checkpoint's interval.
@@ -432,8 +503,11 @@ pub spec fn Replica.stands_by(self, message: Message) -> Bool {
   checkpoint = @checkpoints.get(message.checkpoint) else return false
   match message.content {
     :vote(state) => checkpoint.ballot.vote(@id) == state
+      and checkpoint.requests.enclosure(@id) == message.enclosed
     :history(states) | :audit_history(states) => checkpoint.histories.get(@id) == states
-    :passed_on_vote(voter, state) => voter != @id and checkpoint.ballot.vote(voter) == state
+    :passed_on_vote(voter, state) => voter != @id
+      and checkpoint.ballot.vote(voter) == state
+      and checkpoint.requests.enclosure(voter) == message.enclosed
   }
 }
 

@@ -5,6 +5,7 @@ import ./planner { State }
 
 // Most intervals have none, and there can be a million intervals, so those take just a word.
 pub type Requests { asked: Box<Asked>? }
+  claim if @asked is some(asked) { not asked.positions.is_empty() }
 
 data Asked {
   positions: List<Size>,
@@ -14,8 +15,13 @@ data Asked {
 
 // The positions in `asked` that are after `start`, up to and including `end`.
 pub fn Requests.new(asked: Set<Size>, start: Size, end: Size) -> Requests {
+  claim result.positions() == between(asked, start, end)
+  claim every voter: ReplicaId { result.enclosure(voter).is_empty() }
+
   var positions = List<Size>()
   for previous in start..end {
+    invariant positions == between(asked, start, previous)
+
     if asked.has(previous + 1) { positions.push(previous + 1) }
   }
 
@@ -32,16 +38,49 @@ pub fn Requests.enclosure(self, voter: ReplicaId) -> [State] {
 }
 
 pub fn Requests.set_enclosure(edit self, voter: ReplicaId, take states: List<State>) {
+  claim @positions() == (old self).positions()
+  claim every other: ReplicaId {
+    @enclosure(other)
+      == if other == voter and not @positions().is_empty() {
+        old states
+      } else {
+        (old self).enclosure(other)
+      }
+  }
+
   if edit @asked is some(asked) { asked.enclosures[Int(voter)] = states }
 }
 
 // The state that two replicas saved at `positions()[index]`. One replica's word isn't enough, even
 // if it matched at the checkpoint, since a later command may have overwritten its error.
 pub fn Requests.agreed_state(self, index: Size) -> State? {
+  claim every plan: State { (result == plan) == (@support(index, plan) >= 2) }
+
   var ballot = Ballot.new()
   for voter in ReplicaId.all {
     if @enclosure(voter).get(index) is some(state) { ballot.cast(voter, state) }
   }
 
   if ballot.verdict() is :agreed(state) { state } else { none }
+}
+
+// The positions in `asked` after `start`, up to and including `end`, each once and in rising order.
+pub spec fn between(asked: Set<Size>, start: Size, end: Size) -> [Size] {
+  decreases end
+  claim every position in result { start < position <= end and asked.has(position) }
+  claim every position in asked {
+    if start < position <= end { result.has(position) }
+  }
+
+  claim every index in 1..result.size { result[index - 1] < result[index] }
+
+  if end <= start { return [] }
+  between(asked, start, end - 1) + if asked.has(end) { [end] } else { [] }
+}
+
+// How many replicas' votes enclosed exactly this state for `positions()[index]`.
+pub spec fn Requests.support(self, index: Int, state: State) -> Int {
+  Int(@enclosure(:a).get(index) == state)
+    + Int(@enclosure(:b).get(index) == state)
+    + Int(@enclosure(:c).get(index) == state)
 }

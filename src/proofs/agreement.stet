@@ -27,7 +27,8 @@ spec fn Replica.has_heard_truly(self, peer: Replica) -> Bool {
   every number, heard in @checkpoints {
     peer.checkpoints.get(number) is some(own)
       and (heard.ballot.vote(peer.id) is none
-        or heard.ballot.vote(peer.id) == own.ballot.vote(peer.id))
+        or (heard.ballot.vote(peer.id) == own.ballot.vote(peer.id)
+          and heard.requests.enclosure(peer.id) == own.requests.enclosure(peer.id)))
       and (not heard.histories.has(peer.id)
         or heard.histories.get(peer.id) == own.histories.get(peer.id))
   }
@@ -264,6 +265,154 @@ proof fn healthy_states_are_right(replica: Replica, right: [State], number: Size
   }
 }
 
+// Rule 1 for a plan that was asked for: two different replicas computed it, as their state after
+// that very command.
+pub proof fn two_replicas_computed_each_asked_plan(
+  trio: Trio,
+  id: ReplicaId,
+  number: Size,
+  index: Size,
+) {
+  require trio.is_consistent(), trio.at(id).is_asked_for(number, index)
+
+  spec position = trio.at(id).checkpoints[number].requests.positions()[index]
+  claim if trio.at(id).asked_plan(number, index) is some(plan) {
+    Int(trio.a.state_at(number, position) == plan)
+        + Int(trio.b.state_at(number, position) == plan)
+        + Int(trio.c.state_at(number, position) == plan)
+      >= 2
+  }
+
+  enclosed_is_computed(trio, id, :a, number, index)
+  enclosed_is_computed(trio, id, :b, number, index)
+  enclosed_is_computed(trio, id, :c, number, index)
+}
+
+// Rule 2 for a plan that was asked for: if at most one machine has errors in each interval, it's
+// the fault-free one, even where the error was overwritten before the checkpoint.
+pub proof fn one_bad_machine_spoils_no_asked_plan(
+  trio: Trio,
+  right: [State],
+  id: ReplicaId,
+  number: Size,
+  index: Size,
+) {
+  require trio.is_consistent(),
+    trio.has_one_bad_machine_at_a_time(),
+    is_fault_free_run(right, trio.a.log)
+  require trio.at(id).is_asked_for(number, index)
+
+  spec position = trio.at(id).checkpoints[number].requests.positions()[index]
+  claim if trio.at(id).asked_plan(number, index) is some(plan) { right.get(position) == plan }
+
+  same_schedule(trio, id, number)
+  two_replicas_computed_each_asked_plan(trio, id, number, index)
+  healthy_state_is_right(trio, right, :a, number, position)
+  healthy_state_is_right(trio, right, :b, number, position)
+  healthy_state_is_right(trio, right, :c, number, position)
+  prove trio.healthy_count(number) >= 2
+}
+
+// Rule 6 for a plan that was asked for: a replica that has passed the checkpoint has released it
+// too, if it has the votes of two replicas that computed the same state after that command.
+pub proof fn an_asked_plan_waits_for_no_third(
+  trio: Trio,
+  id: ReplicaId,
+  number: Size,
+  index: Size,
+  one: ReplicaId,
+  other: ReplicaId,
+) {
+  require trio.is_consistent(), trio.at(id).is_asked_for(number, index)
+  require number < trio.at(id).released.size, one != other
+
+  spec heard = trio.at(id).checkpoints[number]
+  spec position = heard.requests.positions()[index]
+
+  require heard.ballot.vote(one) is not none, heard.ballot.vote(other) is not none
+  require trio.at(one).state_at(number, position) == trio.at(other).state_at(number, position)
+
+  claim trio.at(id).asked_plan(number, index) is some(plan)
+    and trio.at(one).state_at(number, position) == plan
+
+  enclosed_is_computed(trio, id, one, number, index)
+  enclosed_is_computed(trio, id, other, number, index)
+}
+
+// Rule 11: the plan after a checkpoint's own command is that checkpoint's, and is released with it.
+pub proof fn a_checkpoints_command_gets_its_plan(
+  trio: Trio,
+  id: ReplicaId,
+  number: Size,
+  index: Size,
+) {
+  require trio.is_consistent(), trio.at(id).is_asked_for(number, index)
+
+  spec heard = trio.at(id).checkpoints[number]
+
+  require heard.requests.positions()[index] == heard.position()
+
+  claim trio.at(id).asked_plan(number, index) == trio.at(id).released.get(number)
+
+  enclosed_is_computed(trio, id, :a, number, index)
+  enclosed_is_computed(trio, id, :b, number, index)
+  enclosed_is_computed(trio, id, :c, number, index)
+}
+
+spec fn Replica.is_asked_for(self, number: Int, index: Int) -> Bool {
+  @checkpoints.get(number) is some(checkpoint) and 0 <= index < checkpoint.requests.positions().size
+}
+
+// The state that it computed at a position in a checkpoint's interval, if it has got that far.
+spec fn Replica.state_at(self, number: Int, position: Int) -> State? {
+  @computed(number).get(position - @start_of(number) - 1)
+}
+
+proof fn enclosed_is_computed(
+  trio: Trio,
+  hearer: ReplicaId,
+  peer: ReplicaId,
+  number: Size,
+  index: Size,
+) {
+  require trio.is_consistent(), trio.at(hearer).is_asked_for(number, index)
+
+  spec heard = trio.at(hearer).checkpoints[number]
+  spec position = heard.requests.positions()[index]
+  spec enclosed = heard.requests.enclosure(peer).get(index)
+  claim (enclosed is none) == (heard.ballot.vote(peer) is none)
+  claim enclosed is none or enclosed == trio.at(peer).state_at(number, position)
+  claim if position == heard.position() { enclosed == heard.ballot.vote(peer) }
+
+  prove trio.at(peer).id == peer
+    and trio.at(hearer).has_schedule_of(trio.at(peer))
+    and trio.at(hearer).has_heard_truly(trio.at(peer))
+}
+
+proof fn healthy_state_is_right(
+  trio: Trio,
+  right: [State],
+  id: ReplicaId,
+  number: Size,
+  position: Int,
+) {
+  require trio.is_consistent(),
+    trio.has_one_bad_machine_at_a_time(),
+    is_fault_free_run(right, trio.a.log)
+  require number < trio.a.checkpoints.size
+
+  claim if trio.at(id).is_healthy_in(number)
+      and trio.at(id).state_at(number, position) is some(state) {
+    right.get(position) == state
+  }
+
+  same_schedule(trio, id, number)
+  if trio.at(id).is_healthy_in(number) and trio.at(id).state_at(number, position) is not none {
+    if number > 0 { one_bad_machine_is_harmless(trio, right, id, number - 1) }
+    healthy_states_are_right(trio.at(id), right, number, position - trio.at(id).start_of(number))
+  }
+}
+
 // Rule 8: if just one machine's memory changed a result in an interval, whoever holds the three
 // histories finds that it slipped at the first such command, and that no other did. `done` of the
 // interval's commands come before that one.
@@ -413,12 +562,18 @@ pub fn starting_is_consistent(
   log: Frozen<List<Command>>,
   interval: Interval,
   is_auditing: Bool,
+  asked: Set<Size>,
 ) -> ProofOnly<Bool> {
   claim result
 
-  a = Replica.new(:a, log, interval, is_auditing)
-  b = Replica.new(:b, log, interval, is_auditing)
-  c = Replica.new(:c, log, interval, is_auditing)
+  a = Replica.new(:a, log, interval, is_auditing, asked)
+  b = Replica.new(:b, log, interval, is_auditing, asked)
+  c = Replica.new(:c, log, interval, is_auditing, asked)
+  prove every number in 0..a.checkpoints.size {
+    a.start_of(number) == b.start_of(number) and a.start_of(number) == c.start_of(number)
+  }
+
+  prove a.has_schedule_of(b) and a.has_schedule_of(c)
   proof_only(Trio { a, b, c }.is_consistent())
 }
 
@@ -484,11 +639,12 @@ pub fn starting_is_healthy(
   log: Frozen<List<Command>>,
   interval: Interval,
   is_auditing: Bool,
+  asked: Set<Size>,
   number: Size,
 ) -> ProofOnly<Bool> {
   claim result
 
-  started = Replica.new(id, log, interval, is_auditing)
+  started = Replica.new(id, log, interval, is_auditing, asked)
   proof_only(started.is_healthy_in(number))
 }
 

@@ -33,10 +33,23 @@ Some others to try (`--help` lists every option):
 | Exit code | Meaning |
 |-|-|
 | 0 | Every plan was released, with or without a repair |
-| 1 | Release halted or stalled |
+| 1 | Release halted or stalled, or a plan that was asked for wasn't released |
 | 2 | A bad option or log, or the report couldn't be written |
 | 3 | Two replicas reached the same wrong state, so a wrong plan was released. The report marks each one |
 | 4 | Every plan was released and is right, but the audit calls a replica failing |
+
+## The plan after a chosen command
+`--plan-at COMMAND` releases the plan after that command too, and can be repeated. It moves no checkpoint, and changes none of their lines.
+
+    tmp/main examples/transfer.txt --brief --plan-at 5 --plan-at 9
+
+Each command gets one line, in rising order, after the last checkpoint's:
+
+    Plan after command 5: clock=18900 dry_mass=1200000 fuel=570588 exhaust_speed=3100000 delta_v=600000 last_burn=379412
+    Plan after command 9: clock=129900 dry_mass=1200000 fuel=132253 exhaust_speed=3100000 delta_v=1480000 last_burn=149794
+    Result: 3 of 3 plans released
+
+The plan is released once its interval's checkpoint is, and two replicas are known to have saved the same state after that command. Each vote encloses those states. Matching at the checkpoint isn't enough, since a later command can overwrite an error. Otherwise the line says `not released`, and the exit code is 1, or 3 if any plan is wrong. `Result:` and the audit's tally count only checkpoints.
 
 ## The audit
 A vote misses an error that's overwritten before the checkpoint. With `--audit`, the replicas compare their histories at every checkpoint, and the report adds up each machine's errors. No release waits for it.
@@ -73,15 +86,16 @@ A burn's fuel comes from a whole-number approximation of the rocket equation tha
 ## Limits
 - A replica that had to refuse a command still votes. So two damaged replicas can both skip a burn and outvote the healthy one, even if their errors were different. The report marks the wrong plans, and the exit code is 3.
 - The burn formula is 1.7% high at half the exhaust speed and 5.5% at the whole of it, so it rejects some large burns that could be flown, such as `burn 1700` after `mass 1000`, `load 9000` and `engine 1000`. Smaller burns with the same total come closer.
+- A plan that's asked for can be `not released` though its checkpoint's was, if the two that matched there differed after that command, and the third's state is missing or differs too. `--flip A:5:last_burn:0 --outage C:0 --plan-at 5` does that. The report gives no reason, but `--audit` shows the interval's first difference.
 - Errors strike only the working state. Nothing checks a saved history or vote, including a vote that a replica passes on.
 - `FAILING` is a guess. Flips can mimic a stuck bit, and a stuck bit may show too seldom: it has to be the replica's slip in two intervals, with no other bit of that field wrong.
 - Two machines with the same error make the healthy one slip.
 
 ## The code
-The rules that a replica follows are in src/replica.stet, which has no clock or network, with the vote in ballot.stet and the search in history.stet. link.stet checksums and repeats messages. simulation.stet runs three replicas over network.stet and memory.stet, which inject the faults. findings.stet collects what the replicas concluded, and tally.stet adds up the audit. The proofs about all three replicas together are in src/proofs/agreement.stet, and the tests' model of a whole run is src/model.tests.
+The rules that a replica follows are in src/replica.stet, which has no clock or network, with the vote in ballot.stet, the search in history.stet, and the plans that are asked for in requests.stet. link.stet checksums and repeats messages. simulation.stet runs three replicas over network.stet and memory.stet, which inject the faults. findings.stet collects what the replicas concluded, and tally.stet adds up the audit. The proofs about all three replicas together are in src/proofs/agreement.stet, and the tests' model of a whole run is src/model.tests.
 
 ## What's proved
-All of this holds with the audit on or off.
+All of this holds with the audit on or off, and whichever plans are asked for. Those have a list of their own, and in the others a plan is a checkpoint's.
 
 **The planner**
 - Each command changes just the fields in the table above, and is refused only if it lacks a mass, an engine or fuel, or a total would overflow. A refused command changes nothing, and no damaged state crashes the planner.
@@ -110,6 +124,14 @@ All of this holds with the audit on or off.
 - An interval is audited just when its plan was released and one auditing replica holds all three histories, and its slips are the ones in those histories.
 - The tally counts just those slips, and the votes that were heard and lost to two that match. So neither a three-way halt nor a replica's silence adds to any machine's counts.
 
+**A plan that's asked for,** with the same proviso about messages
+- A replica releases it just when it has released that interval's checkpoint, and holds two replicas' matching states for that command. A vote encloses the states in its replica's history, and they count only with that vote.
+- Two different replicas computed it, as their state after that very command.
+- If at most one machine has errors in each interval, it's the fault-free one, even if the error was overwritten before the checkpoint.
+- A replica that has passed the checkpoint, and has the votes of two that computed the same state after that command, has released it. It doesn't wait for the third.
+- The plan after a checkpoint's own command is that checkpoint's, and is released with it.
+- Each interval lists just its commands that were asked for, once each and in rising order. The findings list them all, each with a plan just if some replica released it.
+
 The proofs stop at a replica's `step` and `receive`, and at those findings and counts. They're about calls that return, and don't show that a run gets anywhere.
 
 ## What's only tested
@@ -118,9 +140,10 @@ The proofs stop at a replica's `step` and `receive`, and at those findings and c
 - For both of those, whole runs with random faults are compared with an independent model of every command and field, with no replica, one or two cut off for good.
 - That no vote is passed on in a run where no two differ.
 - That the audit holds up no vote on the network. Runs with random faults give each replica the same votes and plans with it as without, whoever is cut off and whenever.
+- That asking for plans changes no other line of the report but the closing warning, in runs with random faults, whoever is cut off and whenever.
 - Which bits look stuck, which is compared with the model too.
 - That a small burn is at most 0.1% and a gram too high, and the figures for large burns under Limits.
 - Injecting faults, reading the log and the options, the report's words and their order, `--brief`, the exit code, and the warning about a wrong plan.
-- A log of a million commands. It takes a few seconds, and from 0.3 to 1.6 GB, since every history is kept. With `--audit` and a stuck bit that shows in every interval, it takes about 4 seconds and 1 GB, or 10 seconds and 2.2 GB with `--interval 1`. A bad network adds to the time.
+- A log of a million commands. It takes a few seconds, and from 0.3 to 1.6 GB, since every history is kept. With `--audit` and a stuck bit that shows in every interval, it takes about 4 seconds and 1 GB, or 10 seconds and 2.2 GB with `--interval 1`. A thousand plans asked for add little. A bad network adds to the time.
 
 Outside the planner, an index or a sum that the compiler can't prove safe is checked at run time, and would stop the program with exit code 101.

@@ -110,7 +110,6 @@ pub proof fn no_replica_is_left_behind(trio: Trio, ahead_id: ReplicaId, behind_i
     prove full.support(plan) >= 2
     prove full.vote(ahead_id) is not none and heard.vote(behind_id) is not none
     prove full.vote(behind_id) is not none
-    prove heard.vote(ahead_id) is not none
     prove full.vote(behind_id) == heard.vote(behind_id)
       and full.vote(ahead_id) == heard.vote(ahead_id)
 
@@ -120,6 +119,7 @@ pub proof fn no_replica_is_left_behind(trio: Trio, ahead_id: ReplicaId, behind_i
       prove every voter: ReplicaId { heard.vote(voter) == full.vote(voter) }
     }
 
+    // So it would be holding the plan, which it never does.
     prove behind.is_holding_a_plan()
   }
 }
@@ -310,6 +310,8 @@ pub proof fn one_bad_machine_spoils_no_asked_plan(
   healthy_state_is_right(trio, right, :a, number, position)
   healthy_state_is_right(trio, right, :b, number, position)
   healthy_state_is_right(trio, right, :c, number, position)
+
+  // So one of the two that computed the plan is healthy.
   prove trio.healthy_count(number) >= 2
 }
 

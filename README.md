@@ -95,44 +95,53 @@ A burn's fuel comes from a whole-number approximation of the rocket equation tha
 The rules that a replica follows are in src/replica.stet, which has no clock or network, with the vote in ballot.stet, the search in history.stet, and the plans that are asked for in requests.stet. link.stet checksums and repeats messages. simulation.stet runs three replicas over network.stet and memory.stet, which inject the faults. findings.stet collects what the replicas concluded, and tally.stet adds up the audit. The proofs about all three replicas together are in src/proofs/agreement.stet, and the tests' model of a whole run is src/model.tests.
 
 ## What's proved
-All of this holds with the audit on or off, and whichever plans are asked for. Those have a list of their own, and in the others a plan is a checkpoint's.
+An *interval* is the commands from one checkpoint to the next. A replica's *history* is its state after each of them, and its *vote* is the last of those states. A *plan* is a checkpoint's, except in the list for `--plan-at`.
+
+These rules hold with or without `--audit` and `--plan-at`. They share three gaps:
+- They cover memory errors only in a replica's working state, just after a command. They assume that nothing damages its log, its saved histories, or the votes and plans that it holds.
+- They cover what the replicas decide and what's handed to the report. What the report prints, and the exit code, are only tested.
+- They don't show that a run finishes, or that any message arrives.
 
 **The planner**
 - Each command changes just the fields in the table above, and is refused only if it lacks a mass, an engine or fuel, or a total would overflow. A refused command changes nothing, and no damaged state crashes the planner.
 - A burn takes exactly 2x / (2 + x) of the whole mass, rounded up, where x is the change in speed over the exhaust speed. It never makes fuel or overdraws the tank.
 - A burn of any size takes at least what the rocket equation needs. The proof compares it with five terms of the equation's series, and takes it from Taylor's theorem that those are an upper bound.
 
-**Each replica,** whatever its memory does and whatever messages it gets
+**Each replica,** whatever errors strike its working state and whatever messages it gets
 - Its checkpoints cover the log from end to end, one after each interval and one at the end.
-- It runs the log's commands in order, each on the state before it. Its history holds the state after each command at that command's position, and is never rewritten. Its vote is the last state of that history.
-- It sends each vote as it casts it, and its history once it has voted and either seen a mismatch or been sent a peer's history for a search. In an audit it also sends its history with each vote. It passes on both peers' votes once it has all three and two of them differ. It sends nothing but its own votes and histories, and peers' votes just as it heard them.
+- It runs the log's commands in order, each on the state before it. It saves each result in its history, never rewrites one, and votes with the last.
+- It sends each vote as it casts it, and with `--audit` its history too.
+- Once it has voted, it sends its history if it sees two votes differ, or learns that a peer is searching for a difference.
+- Once it has all three votes, it passes on both peers' if any two differ.
+- It sends nothing but its own votes and histories, and peers' votes just as it heard them.
 - A peer's vote counts once, for the replica that cast it and not for one that carried it, at the checkpoint that it names. A history counts once, for its sender. No message can stand in for its own vote.
 - It releases a plan only if it holds two replicas' votes for exactly that state at that checkpoint, and it never takes a plan back.
-- Once it has voted and holds two matching votes, it releases the plan, and runs the next command on exactly that plan. That's how the outvoted one is restored. It waits for no history, and one that it gets for the audit changes none of its votes or plans, nor its state.
-- Among the histories that it has for an interval, its diagnosis names the earliest command that differs, the first field that differs there, and the saved values. With all three, it also names the first command and field in which the outvoted replica was the odd one out.
+- Once it has voted and holds two matching votes, it releases the plan, and runs the next command on exactly that plan. That's how the outvoted one is restored.
+- No release waits for a history. One that arrives for the audit changes no vote, plan or working state.
+- Among the histories that it has for an interval, its diagnosis names the earliest command that differs, the first field that differs there, and the saved values. With all three histories and votes, it also names the first command and field in which the outvoted replica was the odd one out.
 
-**The three together,** if each message that's delivered is one that its sender sent. Messages may be lost, late, repeated or out of order, and votes may be passed on.
-- Two different replicas computed each released plan at its log position, and no two replicas release different plans there. Missing votes can delay a verdict, but not change it.
-- If at most one machine has errors in each interval, every released plan is the fault-free one, no healthy machine is blamed, and there's no halt. A machine has no errors in an interval if its memory kept each result there unchanged.
-- If all three results differ, no replica releases that plan or a later one, or blames anyone there.
-- Once two replicas have received all the votes that they have to send each other, neither is waiting or halted at a checkpoint that the other has passed. That those votes do arrive is only tested.
-- A replica that has seen a mismatch and has all three histories names the first command after which the three really differed. With only two, the missing one might differ earlier, and the report says so.
-- If just one machine's memory changed a result in an interval, then in the three histories that any replica holds, that machine slips, at the first such command, and no other does.
+**The three together,** if no message is altered or forged. Messages may be lost, late, repeated or out of order, and votes may be passed on.
+- Two different replicas computed each released plan at its log position, and no two replicas release different plans there. Missing votes can hold a verdict up, even for good, but can't change it.
+- If at most one machine has errors in each interval, every released plan is the fault-free one, no healthy machine is outvoted, and there's no halt. An error is any change that a machine's memory makes to a command's result.
+- If all three differ at a checkpoint, no replica releases that plan or a later one, or blames anyone there. A three-way difference that's overwritten before the checkpoint halts nothing.
+- Once two replicas have received every vote that each sent the other, neither is stuck at a checkpoint that the other has passed.
+- A replica that has seen a mismatch and has all three histories names the first command in that interval after which the three really differed. With only two, the missing one might differ earlier.
+- If just one machine has errors in an audited interval, that machine slips, at its first error, and no other does.
 
-**The findings that go to the report**
-- They cover each checkpoint in order, up to the first with no plan. A plan that any replica released is included, and the votes and the diagnosis are the fullest that a replica had, chosen as NOTES.md says. If a replica compared a vote that those lack, its ballot is included too.
-- An interval is audited just when its plan was released and one auditing replica holds all three histories, and its slips are the ones in those histories.
-- The tally counts just those slips, and the votes that were heard and lost to two that match. So neither a three-way halt nor a replica's silence adds to any machine's counts.
+**What's handed to the report**
+- Each checkpoint, in order, up to and including the first with no plan. A plan counts as released if any one replica released it, even one that was then cut off for good.
+- The votes of the replica that heard the most, of those that released the plan if any did. If another replica compared a vote that this one lacks, its votes are included too.
+- The diagnosis that rests on the most histories, and of those the earliest.
+- With `--audit`, an interval is audited exactly when its plan was released and one replica holds all three histories. Its slips are the ones in those histories.
+- The tally counts only those slips, and the votes that were heard and lost to two that match. So neither a three-way halt nor a replica's silence adds to any machine's counts.
 
-**A plan that's asked for,** with the same proviso about messages
-- A replica releases it just when it has released that interval's checkpoint, and holds two replicas' matching states for that command. A vote encloses the states in its replica's history, and they count only with that vote.
+**A plan that `--plan-at` asks for,** if no message is altered or forged
+- A replica releases it exactly when it has released that interval's checkpoint, and holds two replicas' matching states for that command. Those states come from the replicas' histories, and travel only with their votes.
 - Two different replicas computed it, as their state after that very command.
 - If at most one machine has errors in each interval, it's the fault-free one, even if the error was overwritten before the checkpoint.
-- A replica that has passed the checkpoint, and has the votes of two that computed the same state after that command, has released it. It doesn't wait for the third.
+- It doesn't wait for the third replica. Once the checkpoint is passed, the votes of two that computed the same state after that command are enough.
 - The plan after a checkpoint's own command is that checkpoint's, and is released with it.
-- Each interval lists just its commands that were asked for, once each and in rising order. The findings list them all, each with a plan just if some replica released it.
-
-The proofs stop at a replica's `step` and `receive`, and at those findings and counts. They're about calls that return, and don't show that a run gets anywhere.
+- The report is handed each command that was asked for, once and in rising order. It comes with its plan if any replica released one, and otherwise with none.
 
 ## What's only tested
 - That the links and the simulator deliver each message unchanged and under its sender's name, which the proofs about the three suppose. Damage is caught by a CRC-32, and the simulated network flips only one bit of a frame.

@@ -29,6 +29,20 @@ test "a log that's missing or wrong is rejected" with scenarios {
   })
 }
 
+test "a burn that only looks as if it follows a comment isn't left out" with scenarios {
+  (log, number, code) = each(
+    ("mass 1000\nload 1000\nengine 1000 # x\u{2028}burn 5\n", 3, "U+2028"),
+    ("mass 1000\nload 1000\n\nengine 1000\n# trim\u{c}burn 5\n", 5, "U+000C"),
+  )
+  with_tool(() => {
+    expect run_command("", input: log) == CommandResult {
+      exit_code: 2,
+      stderr: "drift: line {number}: the comment has {code}, "
+        + "which can look like a line break and hide a command\n",
+    }
+  })
+}
+
 const repaired = """
   Injected: bit 12 of B's fuel after command 6 (570588 became 566492)
 

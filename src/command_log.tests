@@ -55,3 +55,47 @@ test "no command is lost or misnumbered, however the lines end" (lines: List<Lin
 
   panic("the last line isn't a command")
 }
+
+// The other characters at which Unicode says that a line has to break.
+table Break           | text: Str {
+  vertical_tab        | "\u{b}"
+  form_feed           | "\u{c}"
+  next_line           | "\u{85}"
+  line_separator      | "\u{2028}"
+  paragraph_separator | "\u{2029}"
+}
+
+// A line as an editor shows it. With no `ending`, it ends in LF.
+data ShownLine { amount: Amount?, has_comment: Bool, ending: Break? }
+
+test "a log that's accepted has every command that an editor shows" (lines: [ShownLine; 3]) {
+  var text = "load 1\n", shown: List<Command> = [Command { action: :load, amount: 1 }]
+  for line in lines {
+    if line.amount is some(amount) {
+      text.add("mass {amount}")
+      shown.push(Command { action: :mass, amount })
+    }
+
+    if line.has_comment { text.add(" # note") }
+    text.add(line.ending?.text else "\n")
+  }
+
+  commands = parse(text) catch _ {
+    expect lines.any(line => line.ending is not none)
+    return
+  }
+
+  expect commands == shown
+}
+
+test "a comment can have any character but those" {
+  for code in 0..0x3000 {
+    char = Char.of(u32(code)) else panic("the surrogates come later")
+    log = "load 1\n# note{char}\nload 2"
+    if Break.all.any(kind => kind.text == "{char}") {
+      expect parse(log) fails _
+    } else {
+      expect parse(log).size == 2
+    }
+  }
+}

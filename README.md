@@ -71,7 +71,7 @@ That report ends:
 - A bit *looks stuck* if two of a replica's slips differ from the others' value in just that bit of that field, and from the earlier slip on, the bit keeps one value in all of that replica's audited history. Each such bit gets a `FAILING` line, by field and then by bit, which names the earliest slip that qualifies.
 
 ## The log
-Each line has one command, with a whole number from 0 to 10^15. `#` starts a comment. A line ends in LF, CR LF or CR. Commands are numbered from 1, leaving out comments and blank lines.
+Each line has one command, with a whole number from 0 to 10^15. `#` starts a comment. A line ends in LF, CR LF or CR. A log is refused if a comment has U+2028, U+2029, U+0085, a form feed or a vertical tab, since an editor may show the rest of that comment as a command on a new line. Commands are numbered from 1, leaving out comments and blank lines.
 
 | Command | Effect |
 |-|-|

@@ -30,7 +30,7 @@ data Line { amount: Amount?, comment: Text?, ending: Ending }
 
 test "no command is lost or misnumbered, however the lines end" (lines: List<Line>) {
   var text = "load 1\n", commands: List<Command> = [Command { action: :load, amount: 1 }]
-  for line in lines {
+  for index, line in lines {
     // The space keeps a blank line's LF apart from a CR before it.
     text.add(" ")
     if line.amount is some(amount) {
@@ -38,7 +38,17 @@ test "no command is lost or misnumbered, however the lines end" (lines: List<Lin
       commands.push(Command { action: :mass, amount })
     }
 
-    if line.comment is some(comment) { text.add("#" + comment.replace("\r", "").replace("\n", "")) }
+    if line.comment is some(comment) {
+      text.add("#" + comment.replace("\r", "").replace("\n", ""))
+      if Break.all.any(kind => comment.contains(kind.text)) {
+        _ = parse(text) catch problem {
+          expect problem is :break_in_comment(number, _) and number == index + 2
+          return
+        }
+
+        panic("the comment could hide a command")
+      }
+    }
 
     text.add(match line.ending {
       :lf => "\n"
@@ -98,4 +108,15 @@ test "a comment can have any character but those" {
       expect parse(log).size == 2
     }
   }
+}
+
+test "a break is refused anywhere in a comment, by its line's number" {
+  char = each(Break.all).text.char_list()[0]
+  line = each("#{char}", "load 2 # x{char}load 3", "# x # y{char}")
+  ending = each("\n", "\r\n", "\r")
+  expect parse(["load 1", "", line, "fly"].join(ending)) fails :break_in_comment(3, _)
+}
+
+test "a form feed outside a comment is a space" {
+  expect parse("\u{c}\nload\u{c}7\u{c}# grams") == [Command { action: :load, amount: 7 }]
 }

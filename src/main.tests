@@ -775,6 +775,69 @@ test "a plan that no two replicas are known to share isn't released" with scenar
   })
 }
 
+const differing = """
+  Plan after command 5: clock=18900 dry_mass=1200000 fuel=570588 exhaust_speed=3100000 delta_v=600000 last_burn=379412
+    differs in last_burn: A=379413 B=379412 C=379412
+  Plan after command 7: clock=65900 dry_mass=1200000 fuel=282047 exhaust_speed=3100000 delta_v=1150000 last_burn=288541
+  Result: 3 of 3 plans released
+  """
+
+test "a difference after an asked command is shown, though its plan is released" with scenarios {
+  with_tool(() => {
+    expect_brief("--flip A:5:last_burn:0 --plan-at 5 --plan-at 7", 0, differing)
+  })
+}
+
+const withheld = """
+  Checkpoint at command 4: released, A and B match
+    plan: clock=18900 dry_mass=1200000 fuel=950000 exhaust_speed=3100000 delta_v=0 last_burn=0
+    no vote arrived from C
+  Checkpoint at command 8: released, A and B match
+    plan: clock=129900 dry_mass=1200000 fuel=282047 exhaust_speed=3100000 delta_v=1150000 last_burn=288541
+    no vote arrived from C
+  Checkpoint at command 12: released, A and B match
+    plan: clock=172900 dry_mass=1200000 fuel=125005 exhaust_speed=2200000 delta_v=1492000 last_burn=7248
+    no vote arrived from C
+  Plan after command 5: not released
+    differs in last_burn: A=379413 B=379412
+  Result: 3 of 3 plans released
+  """
+
+test "a plan that's withheld shows what differed" with scenarios {
+  with_tool(() => {
+    expect_brief("--flip A:5:last_burn:0 --outage C:0 --plan-at 5", 1, withheld)
+  })
+}
+
+const all_differing = """
+  Checkpoint at command 8: released, A and B match
+    plan: clock=129900 dry_mass=1200000 fuel=282047 exhaust_speed=3100000 delta_v=1150000 last_burn=288541
+    first difference since command 4: command 5 (burn 600000), field fuel
+      A=570588 B=570588 C=570580
+    C was outvoted, and restored
+  Plan after command 5: not released
+    differs in fuel: A=570588 B=570588 C=570580
+    differs in last_burn: A=379413 B=379412 C=379412
+  Plan after command 9: clock=129900 dry_mass=1200000 fuel=132253 exhaust_speed=3100000 delta_v=1480000 last_burn=149794
+  Result: 3 of 3 plans released
+  """
+
+test "three different states withhold just that plan, with a line for each field" with scenarios {
+  options = "--flip A:5:last_burn:0 --flip C:5:fuel:3 --plan-at 5 --plan-at 9"
+  with_tool(() => { expect_brief(options, 1, all_differing) })
+}
+
+const differing_late = """
+  Plan after command 6: clock=65900 dry_mass=1200000 fuel=570588 exhaust_speed=3100000 delta_v=600000 last_burn=379412
+    differs in last_burn: A=379412 B=379412 C=379413
+  Result: 3 of 3 plans released
+  """
+
+test "a state that arrives long after the plan's release is shown too" with scenarios {
+  options = "--flip C:5:last_burn:0 --outage C:0-100 --plan-at 6"
+  with_tool(() => { expect_brief(options, 0, differing_late) })
+}
+
 test "a wrong plan is counted though every checkpoint's is right" with scenarios {
   with_tool(() => {
     faults = "--flip A:5:last_burn:0 --flip B:5:last_burn:0 --flip A:6:last_burn:1"

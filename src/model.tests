@@ -77,6 +77,19 @@ pub fn Round.plan_after(self, position: Int, heard: [Int]) -> Row? {
   rows.first_where(row => rows.count(other => other == row) >= 2)
 }
 
+// A line for each field in which these replicas' states differ after a command.
+pub fn Round.differences_after(self, position: Int, heard: [Int]) -> List<Text> {
+  var lines = List<Text>()
+  for column, field in fields {
+    values = @histories.map(rows => rows[position - @start - 1][column])
+    if heard.all(who => values[who] == values[heard[0]]) { continue }
+    shown = heard.map(who => "{["A", "B", "C"][who]}={values[who]}")
+    lines.push("  differs in {field.name}: {shown.join(" ")}")
+  }
+
+  lines
+}
+
 pub fn Round.fault_free_at(self, position: Int) -> Row {
   @fault_free_history[position - @start - 1]
 }

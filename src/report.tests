@@ -295,3 +295,53 @@ test "no vote is held up by the many states that it encloses" {
     asked: Set.of(List.filled_by(500, index => Size(index + 1))),
   })
 }
+
+// The indented lines below the one that starts with `heading`.
+fn lines_under(text: Str, heading: Str) -> List<Text> {
+  (_, some(rest)) = text.cut_text(heading) else panic("the report lacks a heading")
+  var lines = List<Text>()
+  for line in rest.lines()[1..] {
+    if not line.starts_with(" ") { break }
+    lines.push(line)
+  }
+
+  lines
+}
+
+// The model's lines about a command, for the replica that heard the most votes that differ there.
+fn differences_seen(scenario: Scenario, replicas: [Replica], position: Size) -> List<Text> {
+  number = (position - 1) / scenario.interval
+  if replicas.all(hearer => hearer.released.size <= number) { return [] }
+  round = model.rounds(scenario)[number]
+  for count in [3, 2] {
+    for hearer in replicas {
+      ballot = hearer.checkpoints[number].ballot
+      heard = [0, 1, 2].filter(who => ballot.vote(ReplicaId.all[who]) is not none)
+      lines = round.differences_after(position, heard)
+      if heard.size == count and not lines.is_empty() { return lines }
+    }
+  }
+
+  []
+}
+
+test "whoever is cut off, each difference that's seen after an asked command is shown" (seed: Int) {
+  var rng = random.new(seed)
+  for _ in 0..10 {
+    var scenario = random_scenario(edit rng)
+    for _ in 0..rng.below(3) { _ = cut_off_for_good(edit scenario, edit rng) }
+    scenario.asked = random_positions(edit rng, scenario.log.size)
+    run = simulation.run(scenario)
+    text = of(run, scenario.log, is_brief: rng.chance(0.5)).text
+    for position in scenario.asked {
+      var lines = lines_under(text, "Plan after command {position}:")
+      if lines.first() == "  WARNING: this plan is wrong" { lines.remove(0) }
+      expect lines == differences_seen(scenario, run.replicas, position)
+
+      // No plan is withheld without a reason, which is its checkpoint or else these lines.
+      if lines.is_empty() and text.contains("Plan after command {position}: not released") {
+        expect run.replicas.all(other => other.released.size * scenario.interval < position)
+      }
+    }
+  }
+}

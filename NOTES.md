@@ -1,8 +1,7 @@
 # Notes
 
 ## Open questions
-1. **Is it right that `--plan-at` sometimes gives no plan, though its checkpoint was released?** The ticket takes the state that one matching replica saved. But an error can be overwritten before the checkpoint: with `--flip A:5:last_burn:0`, A matches at command 8 and has the wrong fuel figure for the burn at command 5. Releasing that would break rules 1 and 2, so they win, and two replicas have to have saved the state. If no two are known to have, as when `--outage C:0` is added, the line says `not released` and the run exits with 1.
-2. **Should three different states after a command that was asked for halt the run?** Here they don't: that one plan isn't released, and the rest go on. The ticket says that asking changes no checkpoint's lines, so rule 4 is read as it has always worked, of the votes at a checkpoint.
+1. **Should a `differs in` line show a state that's known only from the audit?** Here it doesn't. The states that a replica holds for an asked command are those that came with votes, which are the ones that decide the plan. So the lines are the same with `--audit` as without. It matters only if a replica is lost for good after its history has arrived and before its vote has.
 
 ## Rules that must always hold
 1. No plan is released unless two different replicas got it, field for field, at the same log position.
@@ -18,6 +17,7 @@
 11. The plan after a checkpoint's own command is exactly that checkpoint's plan.
 12. Asking for a plan moves no checkpoint, and changes none of a checkpoint's lines.
 13. A run without `--plan-at` prints exactly what it would if there were no such option.
+14. A plan that's withheld though its checkpoint was released always shows what differed, and each value shown is the one that its replica saved.
 
 ## Other rules
 - Memory errors strike only a replica's working state, just after a command. The log, saved histories and votes are taken to be safe, and nothing checks them. That includes a vote that's being passed on. Replicas don't lie or crash.
@@ -43,7 +43,8 @@
 - A failing replica still votes and is restored. Exit codes 1 and 3 come before 4.
 - `--brief` keeps a checkpoint where all three match if it has any other line, such as a wrong plan's warning.
 - A vote encloses the states that its replica saved after the commands that `--plan-at` asks for in that interval, and so does a vote that's passed on. A replica releases the plan after such a command once it has released that checkpoint's plan and holds two matching states for the command. So rules 1 and 2 hold for these plans too.
-- If the two replicas that matched at the checkpoint saved the same state, that plan is released at the same moment. If they didn't, it waits for the third's vote, and the third's state decides, even if it was outvoted. Nobody is blamed, restored or diagnosed for a difference there, and the audit's histories play no part.
+- If the two replicas that matched at the checkpoint saved the same state, that plan is released at the same moment. If they didn't, it waits for the third's vote, and the third's state decides, even if it was outvoted. Three different states there withhold only that plan, and don't halt the run: rule 4 is about the votes at a checkpoint. Nobody is blamed or restored for a difference there, and the audit's histories play no part.
+- The replica whose states a `differs in` line shows needn't have passed that checkpoint itself, so long as another has.
 - The closing warning counts a wrong plan that was asked for like a checkpoint's, and each command once. `Result:` and the tally count only checkpoints.
 - A log is rejected if it's empty, or if a healthy planner can't carry it out. A replica whose damaged state makes a command impossible keeps its state for that command, and still votes. So two damaged replicas can both skip a burn and outvote the healthy one.
 - A burn takes 2x / (2 + x) of the whole mass, where x is the change in speed over the exhaust speed. That's 1.7% high at half the exhaust speed and 5.5% at the whole of it, so some large burns that could be flown are rejected. Smaller burns with the same total come closer.

@@ -51,6 +51,13 @@ Each command gets one line, in rising order, after the last checkpoint's:
 
 The plan is released once its interval's checkpoint is, and two replicas are known to have saved the same state after that command. Each vote encloses those states. Matching at the checkpoint isn't enough, since a later command can overwrite an error. Otherwise the line says `not released`, and the exit code is 1, or 3 if any plan is wrong. `Result:` and the audit's tally count only checkpoints.
 
+If the checkpoint was released and some replica holds differing states for the command, each field that differs gets a line, in a plan's order and after any warning, whether or not that plan was released. With `--flip A:5:last_burn:0 --outage C:0 --plan-at 5`:
+
+    Plan after command 5: not released
+      differs in last_burn: A=379413 B=379412
+
+Those are the states that one replica holds when the run ends. Of the replicas that hold differing states, it's the one that holds most, and on a tie the first by letter. The lines blame nobody, and change no plan, tally or exit code.
+
 ## The audit
 A vote misses an error that's overwritten before the checkpoint. With `--audit`, the replicas compare their histories at every checkpoint, and the report adds up each machine's errors. No release waits for it.
 
@@ -86,7 +93,7 @@ A burn's fuel comes from a whole-number approximation of the rocket equation tha
 ## Limits
 - A replica that had to refuse a command still votes. So two damaged replicas can both skip a burn and outvote the healthy one, even if their errors were different. The report marks the wrong plans, and the exit code is 3.
 - The burn formula is 1.7% high at half the exhaust speed and 5.5% at the whole of it, so it rejects some large burns that could be flown, such as `burn 1700` after `mass 1000`, `load 9000` and `engine 1000`. Smaller burns with the same total come closer.
-- A plan that's asked for can be `not released` though its checkpoint's was, if the two that matched there differed after that command, and the third's state is missing or differs too. `--flip A:5:last_burn:0 --outage C:0 --plan-at 5` does that. The report gives no reason, but `--audit` shows the interval's first difference.
+- A plan that's asked for can be `not released` though its checkpoint's was, if the two that matched there differed after that command, and the third's state is missing or differs too. `--flip A:5:last_burn:0 --outage C:0 --plan-at 5` does that.
 - Errors strike only the working state. Nothing checks a saved history or vote, including a vote that a replica passes on.
 - `FAILING` is a guess. Flips can mimic a stuck bit, and a stuck bit may show too seldom: it has to be the replica's slip in two intervals, with no other bit of that field wrong.
 - Two machines with the same error make the healthy one slip.

@@ -108,8 +108,14 @@ fn best_of(diagnoses: [Diagnosis]) -> Diagnosis? {
   })
 }
 
-// A command whose plan was asked for, and that plan if any replica released it.
-pub data AskedPlan { position: Size, plan: State? }
+// A command whose plan was asked for.
+pub data AskedPlan {
+  position: Size,
+  // The plan, if any replica released it.
+  plan: State?,
+  // The states that one replica holds for it, if they differ and its checkpoint was released.
+  mismatch: Ballot?,
+}
 
 // Returns them in rising order, including those after a halt or a stall.
 pub fn asked_plans(replicas: [Replica]) -> List<AskedPlan> {
@@ -127,11 +133,19 @@ pub fn asked_plans(replicas: [Replica]) -> List<AskedPlan> {
   for number, checkpoint in replicas[0].checkpoints {
     for index, position in checkpoint.requests.positions() {
       plans = replicas.filter_map(each_replica => each_replica.asked_plan(number, index))
-      asked.push(AskedPlan { position, plan: plans.first() })
+      mismatch = mismatch_at(replicas, number, index)
+      asked.push(AskedPlan { position, plan: plans.first(), mismatch })
     }
   }
 
   asked
+}
+
+// Of the replicas that hold differing states, this takes the first that holds the most.
+fn mismatch_at(replicas: [Replica], number: Size, index: Size) -> Ballot? {
+  if replicas.all(each_replica => each_replica.released.size <= number) { return none }
+  ballots = replicas.map(each_replica => each_replica.checkpoints[number].requests.ballot(index))
+  ballots.filter(ballot => ballot.has_mismatch()).max_by(ballot => ballot.vote_count())
 }
 
 // The positions of the released plans that a fault-free run wouldn't give. That takes two replicas

@@ -383,3 +383,28 @@ test "a replica with the audit's histories, but not the votes, doesn't hide the 
 
   expect finding_of(a, having_heard(b, [a, c])).diagnosis?.blame?.replica == :b
 }
+
+// All three match at the checkpoint, but had these fuels after the command before it, which is
+// asked for. Each hearer gets one voter's vote. Returns whose states the report is handed.
+fn owners_shown(fuels: [Int; 3], hearings: [(ReplicaId, ReplicaId)]) -> List<ReplicaId> {
+  log = Frozen.of(List.filled(2, Command { action: :load, amount: 0 }))
+  var replicas = ReplicaId.all.map(id => Replica.new(id, log, 2, asked: Set.of([Size(1)])))
+  var votes = List<Message>()
+  for who, fuel in fuels {
+    _ = replicas[who].step((_, _) => State { fuel })
+    votes.append(replicas[who].step((_, _) => healthy))
+  }
+
+  for (hearer, voter) in hearings { _ = replicas[Int(hearer)].receive(voter, votes[Int(voter)]) }
+  mismatch = asked_plans(replicas)[0].mismatch
+  ReplicaId.all.filter(id => mismatch?.vote(id) is not none)
+}
+
+test "of the replicas that hold differing states, the first that holds the most is shown" {
+  expect owners_shown([1, 2, 3], [(:a, :b), (:c, :a), (:c, :b)]) == [:a, :b, :c]
+  expect owners_shown([1, 2, 3], [(:a, :c), (:b, :a), (:c, :b)]) == [:a, :c]
+  expect owners_shown([1, 1, 3], [(:a, :b), (:b, :c), (:c, :a)]) == [:b, :c]
+
+  // Nobody heard C's state, and it isn't pooled with the others.
+  expect owners_shown([1, 1, 3], [(:a, :b), (:b, :a)]).is_empty()
+}

@@ -640,7 +640,10 @@ const chosen_after_repair = """
       A=570580 B=570588 C=570588
     A was outvoted, and restored
   Plan after command 5: clock=18900 dry_mass=1200000 fuel=570588 exhaust_speed=3100000 delta_v=600000 last_burn=379412
+    differs in fuel: A=570580 B=570588 C=570588
   Plan after command 7: clock=65900 dry_mass=1200000 fuel=282047 exhaust_speed=3100000 delta_v=1150000 last_burn=288541
+    differs in fuel: A=282041 B=282047 C=282047
+    differs in last_burn: A=288539 B=288541 C=288541
   Result: 3 of 3 plans released
   """
 
@@ -696,8 +699,10 @@ const chosen_wrong = """
   Plan after command 8: clock=129900 dry_mass=1200000 fuel=282047 exhaust_speed=3100000 delta_v=1150000 last_burn=288541
   Plan after command 9: clock=129900 dry_mass=1200000 fuel=132245 exhaust_speed=3100000 delta_v=1480000 last_burn=149794
     WARNING: this plan is wrong
+    differs in fuel: A=132245 B=132245 C=132253
   Plan after command 12: clock=172900 dry_mass=1200000 fuel=124997 exhaust_speed=2200000 delta_v=1492000 last_burn=7248
     WARNING: this plan is wrong
+    differs in fuel: A=124997 B=124997 C=125005
   Result: 3 of 3 plans released
   WARNING: 2 wrong plans released, the first at command 9. Two replicas reached the same wrong state, which no vote can catch.
   """
@@ -721,6 +726,7 @@ const chosen_in_audit = """
     B was outvoted, and restored
     B slipped at command 7 (burn 550000): clock=1099511693676, not 65900
   Plan after command 7: clock=65900 dry_mass=1200000 fuel=282047 exhaust_speed=3100000 delta_v=1150000 last_burn=288541
+    differs in clock: A=65900 B=1099511693676 C=65900
   Intervals audited: 2 of 2
     A: slipped 0, outvoted 0
     B: slipped 2, outvoted 2
@@ -747,9 +753,14 @@ test "the plans that are asked for follow the last checkpoint's lines" with scen
 
 // The burn at command 7 overwrites last_burn, so all three match at command 8.
 test "an error that's overwritten before the checkpoint doesn't get into a plan" with scenarios {
-  options = "--flip {each("A", "B", "C")}:5:last_burn:0 --plan-at 5"
+  (bad, values) = each(
+    ("A", "A=379413 B=379412 C=379412"),
+    ("B", "A=379412 B=379413 C=379412"),
+    ("C", "A=379412 B=379412 C=379413"),
+  )
+  lines = "{after_first_burn}\n  differs in last_burn: {values}\nResult: 3 of 3 plans released"
   with_tool(() => {
-    expect_brief(options, 0, "{after_first_burn}\nResult: 3 of 3 plans released")
+    expect_brief("--flip {bad}:5:last_burn:0 --plan-at 5", 0, lines)
   })
 }
 
@@ -846,7 +857,9 @@ test "a wrong plan is counted though every checkpoint's is right" with scenarios
       3,
       after_first_burn.replace("379412", "379413")
         + "\n  WARNING: this plan is wrong\n"
+        + "  differs in last_burn: A=379413 B=379413 C=379412\n"
         + "Plan after command 6: not released\n"
+        + "  differs in last_burn: A=379415 B=379413 C=379412\n"
         + "Result: 3 of 3 plans released\n"
         + "WARNING: 1 wrong plan released, the first at command 5. "
         + "Two replicas reached the same wrong state, which no vote can catch.",

@@ -103,7 +103,21 @@ fn checkpoint_lines(
 
 fn asked_plan_lines(answer: AskedPlan, is_wrong: Bool) -> Text {
   plan = answer.plan.map(state => fields(state)) else "not released"
-  "Plan after command {answer.position}: {plan}\n" + if is_wrong { wrong_plan_line } else { "" }
+  var text = "Plan after command {answer.position}: {plan}\n"
+  if is_wrong { text.add(wrong_plan_line) }
+  if answer.mismatch is some(ballot) { text.add(mismatch_lines(ballot)) }
+  text
+}
+
+fn mismatch_lines(ballot: Ballot) -> Text {
+  var text = ""
+  for field in Field.all {
+    values = ReplicaId.all.map(id => ballot.vote(id)?.get(field))
+    known = values.filter_map(value => value)
+    if known.min() != known.max() { text.add("  differs in {field.name}: {labeled(values)}\n") }
+  }
+
+  text
 }
 
 fn remark_lines(finding: Finding, log: [Command], is_wrong: Bool) -> Text {
@@ -177,12 +191,13 @@ fn diagnosis_lines(diagnosis: Diagnosis, log: [Command]) -> Text {
 }
 
 fn difference_lines(difference: Difference, log: [Command]) -> Text {
-  values = ReplicaId.all.filter_map(id => {
-    difference.values[Int(id)].map(value => "{id.label}={value}")
-  })
-
   "command {difference.position} ({log[difference.position - 1]}), field {difference.field.name}\n"
-    + "    {values.join(" ")}\n"
+    + "    {labeled(difference.values)}\n"
+}
+
+// Returns "A=5 C=7" for [5, none, 7].
+fn labeled(values: [Int?]) -> Text {
+  ReplicaId.all.filter_map(id => values[Int(id)].map(value => "{id.label}={value}")).join(" ")
 }
 
 fn slip_line(slip: Slip, log: [Command]) -> Text {

@@ -56,12 +56,19 @@ pub fn Requests.set_enclosure(edit self, voter: ReplicaId, take states: List<Sta
 pub fn Requests.agreed_state(self, index: Size) -> State? {
   claim every plan: State { (result == plan) == (@support(index, plan) >= 2) }
 
+  if @ballot(index).verdict() is :agreed(state) { state } else { none }
+}
+
+// The states that have been heard for `positions()[index]`.
+pub fn Requests.ballot(self, index: Size) -> Ballot {
+  claim every voter: ReplicaId { result.vote(voter) == @enclosure(voter).get(index) }
+
   var ballot = Ballot.new()
   for voter in ReplicaId.all {
     if @enclosure(voter).get(index) is some(state) { ballot.cast(voter, state) }
   }
 
-  if ballot.verdict() is :agreed(state) { state } else { none }
+  ballot
 }
 
 // The positions in `asked` after `start`, up to and including `end`, each once and in rising order.

@@ -875,3 +875,21 @@ test "anything but the number of a command is refused as --plan-at" with scenari
     expect result.stderr.starts_with("drift: --plan-at")
   })
 }
+
+const left_waiting = """
+  Checkpoint at command 4: released, B and C match
+    plan: clock=18900 dry_mass=1200000 fuel=950000 exhaust_speed=3100000 delta_v=0 last_burn=0
+    no replica heard all three votes, but another saw that A and B differ
+    first difference since the start: command 2 (load 950000), field fuel
+      A=950008 B=950000
+      C's history didn't reach this search, and might differ earlier
+  Checkpoint at command 8: STALLED, no replica had two votes to compare
+    A is still waiting at command 4
+    B is still waiting at command 4
+  Result: 1 of 3 plans released
+  """
+
+test "a stall names the replicas that are waiting at an earlier checkpoint" with scenarios {
+  options = "--flip A:2:fuel:3 --delay 2 --outage C:6 --seed 5"
+  with_tool(() => { expect_brief(options, 1, left_waiting) })
+}

@@ -345,3 +345,34 @@ test "whoever is cut off, each difference that's seen after an asked command is 
     }
   }
 }
+
+// Where a replica stopped, which is the last checkpoint that it voted at.
+fn last_vote_position(voter: Replica) -> Size {
+  voter.checkpoints
+      .last_where(checkpoint => checkpoint.ballot.vote(voter.id) is not none)
+      ?.position()
+    else panic("every replica reaches the first checkpoint")
+}
+
+test "whoever is cut off, a stall ends by saying who stopped short of it, and where" (seed: Int) {
+  var rng = random.new(seed)
+  for _ in 0..20 {
+    var scenario = random_scenario(edit rng)
+    for _ in 0..rng.between(1, 2) { _ = cut_off_for_good(edit scenario, edit rng) }
+    run = simulation.run(scenario)
+    text = of(run, scenario.log, is_brief: rng.chance(0.5)).text
+    var expected = List<Text>()
+    if text.contains("STALLED") {
+      for subject in run.replicas {
+        position = last_vote_position(subject)
+        if text.contains("Checkpoint at command {position}: STALLED") { continue }
+        expect subject.status() == :waiting
+        expected.push("  {subject.id.label} is still waiting at command {position}")
+      }
+
+      expect lines_under(text, "STALLED").ends_with(expected)
+    }
+
+    expect text.count("waiting") == expected.size
+  }
+}

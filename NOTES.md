@@ -18,6 +18,7 @@
 12. Asking for a plan moves no checkpoint, and changes none of a checkpoint's lines.
 13. A run without `--plan-at` prints exactly what it would if there were no such option.
 14. A plan that's withheld though its checkpoint was released always shows what differed, and each value shown is the one that its replica saved.
+15. At a stall, exactly the replicas that never reached that checkpoint are shown as waiting, each at the first checkpoint that it didn't pass.
 
 ## Other rules
 - Memory errors strike only a replica's working state, just after a command. The log, saved histories and votes are taken to be safe, and nothing checks them. That includes a vote that's being passed on. Replicas don't lie or crash.

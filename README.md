@@ -30,6 +30,8 @@ Some others to try (`--help` lists every option):
 
 `--stuck REPLICA:COMMAND:FIELD:BIT:VALUE` can be repeated, for different bits. `--brief` leaves out the `Injected:` and `Network:` lines, blank lines, and each checkpoint that has nothing but "A, B and C match" and its plan.
 
+A plan counts as released once any replica has released it, so the others may never reach the checkpoint that stalls. A `STALLED` checkpoint's lines end with one for each of those, cut off or not, such as `A is still waiting at command 4`. A halt has no such lines.
+
 | Exit code | Meaning |
 |-|-|
 | 0 | Every plan was released, with or without a repair |

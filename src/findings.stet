@@ -108,6 +108,18 @@ fn best_of(diagnoses: [Diagnosis]) -> Diagnosis? {
   })
 }
 
+// A replica that never reached a checkpoint, and the position of the first that it didn't pass.
+pub data Straggler { replica: ReplicaId, position: Size }
+
+// Returns them in the replicas' order.
+pub fn stragglers(replicas: [Replica], number: Size) -> List<Straggler> {
+  replicas.filter_map(subject => {
+    passed = subject.released.size
+    if passed >= number { return none }
+    Straggler { replica: subject.id, position: subject.checkpoints[passed].position() }
+  })
+}
+
 // A command whose plan was asked for.
 pub data AskedPlan {
   position: Size,

@@ -679,6 +679,7 @@ const chosen_at_stall = """
     first difference since command 8: command 9 (burn 330000), field fuel
       A=132245 B=132253
       C's history didn't reach this search, and might differ earlier
+    C is still waiting at command 4
   Plan after command 5: clock=18900 dry_mass=1200000 fuel=570588 exhaust_speed=3100000 delta_v=600000 last_burn=379412
   Plan after command 11: not released
   Result: 2 of 3 plans released

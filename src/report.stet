@@ -1,7 +1,7 @@
 // Words a run's findings for the person who ran it.
 import ./ballot { Ballot, ReplicaId }
 import ./checkpoint { Diagnosis }
-import ./findings { AskedPlan, Finding }
+import ./findings { AskedPlan, Finding, Straggler }
 import ./history { Difference, Slip }
 import ./memory { Strike, StuckBit }
 import ./planner { Command, Field, State }
@@ -26,6 +26,15 @@ pub fn of(run: Run, log: [Command], is_brief: Bool = false) -> Report {
     text.add(checkpoint_lines(finding, log, is_wrong: wrong.has(finding.position), is_brief))
   }
 
+  // Only the last finding can lack a plan, so a stall's lines are the last so far.
+  released = found.count(finding => finding.plan is not none)
+  is_stalled = found.get(released) is some(last) and last.ballot.verdict() != :split
+  if is_stalled {
+    for straggler in findings.stragglers(run.replicas, released) {
+      text.add(waiting_line(straggler))
+    }
+  }
+
   for answer in asked {
     text.add(asked_plan_lines(answer, is_wrong: wrong.has(answer.position)))
   }
@@ -41,7 +50,6 @@ pub fn of(run: Run, log: [Command], is_brief: Bool = false) -> Report {
     is_any_failing = tallies.any(counts => not counts.failing_bits.is_empty())
   }
 
-  released = found.count(finding => finding.plan is not none)
   text.add("Result: {released.with_commas()} of {total.with_noun("plan", "plans")} released\n")
   if wrong.keys().min() is some(first) {
     plans = wrong.size.with_noun("wrong plan", "wrong plans")
@@ -55,10 +63,7 @@ pub fn of(run: Run, log: [Command], is_brief: Bool = false) -> Report {
     return Report { text, outcome: if is_any_failing { :failing_replica } else { :all_released } }
   }
 
-  Report {
-    text,
-    outcome: if found[released].ballot.verdict() == :split { :halted } else { :stalled },
-  }
+  Report { text, outcome: if is_stalled { :stalled } else { :halted } }
 }
 
 fn injection_lines(run: Run) -> Text {
@@ -99,6 +104,10 @@ fn checkpoint_lines(
   var text = "Checkpoint at command {finding.position}: {headline(finding)}\n"
   if finding.plan is some(plan) { text.add("  plan: {fields(plan)}\n") }
   text + remarks
+}
+
+fn waiting_line(straggler: Straggler) -> Text {
+  "  {straggler.replica.label} is still waiting at command {straggler.position}\n"
 }
 
 fn asked_plan_lines(answer: AskedPlan, is_wrong: Bool) -> Text {

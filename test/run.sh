@@ -84,6 +84,15 @@ grep '^Plan after' out | diff plans -
 expect_exit 0 timeout 60 "$PROGRAM" long --brief $asked --interval 500000 --outage C:0
 grep '^Plan after' out | diff plans -
 
+# A thousand outages that touch give the report of one that covers the same ticks, and as quickly.
+touching=$(awk 'BEGIN { for (t = 0; t < 1000000; t += 1000) print "--outage C:" t "-" t + 1000 }')
+for audit in '' --audit; do
+  expect_exit 0 "$PROGRAM" long $audit --outage C:0-1000000
+  mv out expected
+  expect_exit 0 timeout 60 "$PROGRAM" long $audit $touching
+  cmp expected out
+done
+
 expect_exit 2 "$PROGRAM" missing
 expect_text err 'no such file or folder'
 

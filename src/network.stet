@@ -1,5 +1,6 @@
 // A simulated network that loses, repeats, damages, delays and reorders frames, and cuts replicas
 // off. Its seed decides every fault, so a run can be repeated.
+import cost
 import random
 import ./ballot { ReplicaId }
 
@@ -128,6 +129,9 @@ fn Outage.covers(self, time: Int) -> Bool {
 // The first tick from `time` on at which a frame between two replicas has a chance, or none if it
 // never will again.
 pub fn Network.next_chance(self, time: Int, one: ReplicaId, other: ReplicaId) -> Int? {
+  // It's asked of each link at each event, so no number or pattern of outages may make it slow.
+  claim cost.steps() <= 100
+
   if @conditions.loss == 100 or @conditions.damage == 100 { return none }
   var open_at = time
   while @outage_at(open_at, one, other) is some(outage) { open_at = try outage.end }

@@ -47,6 +47,35 @@ test "the next chance comes after every outage in the way" {
   expect network.next_chance(10, :a, :c) is none
 }
 
+// Whether two replicas are in touch at a tick.
+fn is_open(outages: [Outage], time: Int, ends: [ReplicaId]) -> Bool {
+  not outages.any(outage => {
+    ends.has(outage.replica) and outage.start <= time < (outage.end else u32.max_value())
+  })
+}
+
+test "however outages touch or overlap, just the ticks that they cover are cut off" (seed: Int) {
+  var rng = random.new(seed)
+  outages = List.filled_by(rng.below(20), _ => {
+    start = u32(rng.below(40))
+    end = if rng.chance(0.05) { none } else { some(start + u32(rng.between(1, 8))) }
+    Outage { replica: ReplicaId.all[rng.below(3)], start, end }
+  })
+
+  var network = network_with(Conditions { outages })
+  for sender in ReplicaId.all {
+    for receiver in ReplicaId.all.filter(id => id != sender) {
+      open = in_order.filter(time => is_open(outages, time, [sender, receiver]))
+      for now in 0..50 {
+        expect network.next_chance(now, sender, receiver) == open.first_where(time => time >= now)
+        before = network.traffic.cut_off
+        network.send(now, sender, receiver, [0])
+        expect (network.traffic.cut_off == before) == (open.has(now) and open.has(now + 1))
+      }
+    }
+  }
+}
+
 test "an outage reads back as it's printed" {
   text = each("A:0", "C:5-40")
   expect Outage.read(text).map(outage => "{outage}") == text

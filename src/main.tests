@@ -894,3 +894,25 @@ test "a stall names the replicas that are waiting at an earlier checkpoint" with
   options = "--flip A:2:fuel:3 --delay 2 --outage C:6 --seed 5"
   with_tool(() => { expect_brief(options, 1, left_waiting) })
 }
+
+const overlapping = """
+  Injected: bit 3 of B's fuel after command 2 (1000 became 992)
+
+  Checkpoint at command 4: released, A and C match
+    plan: clock=0 dry_mass=1000 fuel=990 exhaust_speed=1000 delta_v=5 last_burn=10
+    first difference since the start: command 2 (load 1000), field fuel
+      A=1000 B=992 C=1000
+    B was outvoted, and restored
+
+  Network: 49 frames in 51 ticks; 12 lost, 0 duplicated, 0 damaged, 10 cut off
+  Result: 1 of 1 plan released
+  """
+
+test "outages that touch or overlap act as one, and other odd characters are read" with scenarios {
+  outages = each("--outage C:15-40 --outage C:0-10 --outage C:10-20", "--outage C:0-40")
+  log = "mass 1000 # Å, Δv…\n\u{c}\nload 1000 #\ta tab\nengine 1000\nburn 5\n"
+  with_tool(() => {
+    expect run_command("{outages} --flip B:2:fuel:3 --loss 30", input: log)
+      == CommandResult { stdout: "{overlapping}\n" }
+  })
+}

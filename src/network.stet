@@ -59,15 +59,44 @@ pub fn Traffic.plus(self, other: Traffic) -> Traffic {
   }
 }
 
+// The ticks from `start` until just before `end`, or for good, in which two replicas are out of
+// touch.
+data Blackout { start: u32, end: u32? }
+
+// Returns them in rising order. Outages that touch or overlap make one, whichever end they're at.
+fn blackouts_between(one: ReplicaId, other: ReplicaId, outages: [Outage]) -> List<Blackout> {
+  var blackouts = List<Blackout>()
+  for outage in outages.sorted_by(outage => outage.start) {
+    if outage.replica != one and outage.replica != other { continue }
+    if edit blackouts.last() is some(last) {
+      last_end = last.end else break
+      if outage.start <= last_end {
+        last.end = outage.end.map(end => max(end, last_end))
+        continue
+      }
+    }
+
+    blackouts.push(Blackout { start: outage.start, end: outage.end })
+  }
+
+  blackouts
+}
+
 pub type Network {
   conditions: Conditions,
+  // For each sender and receiver.
+  blackouts: List<List<List<Blackout>>>,
   rng: random.Rng,
   in_flight: Heap<Delivery> = Heap(),
   pub readonly traffic: Traffic = Traffic {},
 }
 
 pub fn Network.new(take conditions: Conditions, take rng: random.Rng) -> Network {
-  Network { conditions, rng }
+  blackouts = ReplicaId.all.map(one => {
+    ReplicaId.all.map(other => blackouts_between(one, other, conditions.outages))
+  })
+
+  Network { conditions, blackouts, rng }
 }
 
 pub fn Network.send(edit self, now: Int, sender: ReplicaId, receiver: ReplicaId, frame: [u8]) {
@@ -92,7 +121,7 @@ fn Network.launch(
   take frame: List<u8>,
 ) {
   arrives_at = now + 1 + @rng.below(@conditions.max_delay)
-  if [now, arrives_at].any(time => @outage_at(time, sender, receiver) is not none) {
+  if [now, arrives_at].any(time => @blackout_at(time, sender, receiver) is not none) {
     @traffic.cut_off += 1
     return
   }
@@ -116,14 +145,11 @@ pub fn Network.take_arrived(edit self, now: Int) -> Delivery? {
   if (try @next_arrival()) <= now { @in_flight.pop(arrives_before) } else { none }
 }
 
-fn Network.outage_at(self, time: Int, one: ReplicaId, other: ReplicaId) -> Outage? {
-  @conditions.outages.first_where(outage => {
-    (outage.replica == one or outage.replica == other) and outage.covers(time)
-  })
-}
-
-fn Outage.covers(self, time: Int) -> Bool {
-  @start <= time and if @end is some(end) { time < end } else { true }
+fn Network.blackout_at(self, time: Int, one: ReplicaId, other: ReplicaId) -> Blackout? {
+  blackouts = @blackouts[Int(one)][Int(other)]
+  started = blackouts.partition_point(blackout => blackout.start <= time)
+  latest = try blackouts.get(started - 1)
+  if latest.end is some(end) and end <= time { none } else { latest }
 }
 
 // The first tick from `time` on at which a frame between two replicas has a chance, or none if it
@@ -133,7 +159,6 @@ pub fn Network.next_chance(self, time: Int, one: ReplicaId, other: ReplicaId) ->
   claim cost.steps() <= 100
 
   if @conditions.loss == 100 or @conditions.damage == 100 { return none }
-  var open_at = time
-  while @outage_at(open_at, one, other) is some(outage) { open_at = try outage.end }
-  open_at
+  blackout = @blackout_at(time, one, other) else return time
+  Int(try blackout.end)
 }

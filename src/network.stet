@@ -100,6 +100,9 @@ pub fn Network.new(take conditions: Conditions, take rng: random.Rng) -> Network
 }
 
 pub fn Network.send(edit self, now: Int, sender: ReplicaId, receiver: ReplicaId, frame: [u8]) {
+  // A whole history may be sent thousands of times, so a frame's size mustn't add to the work.
+  claim cost.steps() <= 10_000 + 100 * old @in_flight.size
+
   @traffic.sent += 1
   if @happens(@conditions.loss) {
     @traffic.lost += 1

@@ -21,5 +21,9 @@ expect_quick() {
 }
 
 mismatch='--interval 1000000 --flip B:7:fuel:3'
-expect_quick "$mismatch" '--loss 99'
+mixed='--loss 90 --damage 90 --duplication 100 --delay 1000'
+expect_quick "$mismatch" '--damage 99' '--loss 99' "$mixed"
 expect_quick "$mismatch --audit" '--loss 99'
+
+# Here a frame is large because it holds many histories.
+expect_quick '--interval 30000 --audit' '--loss 99' "$mixed"

@@ -2,6 +2,7 @@
 // they're acknowledged, so the peer gets each one once, in order and undamaged.
 import bytes { Bytes }
 import crc
+import ./frame { Frame }
 import ./planner { State }
 import ./replica { Content, Message }
 
@@ -11,6 +12,9 @@ const max_messages_per_packet = 32
 const retry_bytes_per_tick = 256
 
 const checksum_size = 4
+
+// The CRC-32 of any bytes that end in their own checksum, and of no others.
+const sealed_crc = 0x2144_df1c
 
 // `first` is the number of the first of `messages`, and `received` acknowledges that many.
 data Packet { received: Size, first: Size, messages: List<BareMessage> }
@@ -25,8 +29,8 @@ Enclosures is Bytes
 // A message's number is never reused, so these decide all that's in a frame.
 data Header { received: Size, first: Size, count: Size }
 
-// `bare_size` is the size that it would have with no enclosures.
-data Frame { header: Header, bytes: List<u8>, bare_size: Size }
+// `bare_size` is the size that the frame would have with no enclosures.
+data Encoded { header: Header, frame: Frame, bare_size: Size }
 
 // Times are in ticks.
 pub type Link {
@@ -36,9 +40,10 @@ pub type Link {
   received: Size = 0,
   owes_acknowledgment: Bool = false,
   retry_at: Int = 0,
-  // The last frame that had enclosures. However large, it may be repeated every few ticks, so it's
-  // encoded only once.
-  laden_frame: Frame? = none,
+  // The last frame in each direction that had messages. However large, it may be repeated thousands
+  // of times, so it's encoded and decoded only once.
+  last_sent: Encoded? = none,
+  last_accepted: Frame? = none,
 }
 
 pub fn Link.new(retry_delay: Int) -> Link { Link { retry_delay } }
@@ -50,23 +55,22 @@ pub fn Link.due_at(self) -> Int? {
   if @owes_acknowledgment { 0 } else if @unacknowledged.is_empty() { none } else { @retry_at }
 }
 
-pub fn Link.next_frame(edit self, now: Int) -> List<u8>? {
+pub fn Link.next_frame(edit self, now: Int) -> Frame? {
   if now < (try @due_at()) { return none }
   count = if now >= @retry_at { min(@unacknowledged.size, max_messages_per_packet) } else { 0 }
-  frame = @frame_with(Header { received: @received, first: @acknowledged, count })
+  header = Header { received: @received, first: @acknowledged, count }
+  @owes_acknowledgment = false
+  if count == 0 { return @encode(header).frame }
+  if @last_sent?.header != header { @last_sent = @encode(header) }
+  encoded = @last_sent else panic("it has just been encoded, if it wasn't before")
 
   // Enclosures don't put off a retry, or asking for a plan could change which votes get through.
-  if count > 0 {
-    @retry_at = now + max(@retry_delay, frame.bare_size / retry_bytes_per_tick)
-  }
-
-  @owes_acknowledgment = false
-  frame.bytes
+  @retry_at = now + max(@retry_delay, encoded.bare_size / retry_bytes_per_tick)
+  encoded.frame
 }
 
 // The frame with the oldest `header.count` messages that haven't been acknowledged.
-fn Link.frame_with(edit self, header: Header) -> Frame {
-  if @laden_frame is some(frame) and frame.header == header { return frame }
+fn Link.encode(self, header: Header) -> Encoded {
   var has_enclosures = false
   messages = List.filled_by(header.count, index => {
     message = @unacknowledged[index]
@@ -74,19 +78,28 @@ fn Link.frame_with(edit self, header: Header) -> Frame {
     BareMessage { checkpoint: message.checkpoint, content: message.content }
   })
 
-  var body = bytes.encode(Packet { received: header.received, first: header.first, messages })
+  var body = List<u8>()
+  body.reserve(128)  // A vote's frame then never has to grow.
+  bytes.encode_to(Packet { received: header.received, first: header.first, messages }, edit body)
   bare_size = body.size + checksum_size
-  if not has_enclosures { return Frame { header, bytes: seal(body), bare_size } }
+  if has_enclosures {
+    states = List.filled_by(header.count, index => @unacknowledged[index].enclosed)
+    bytes.encode_to(Enclosures { states }, edit body)
+  }
 
-  states = List.filled_by(header.count, index => @unacknowledged[index].enclosed)
-  bytes.encode_to(Enclosures { states }, edit body)
-  frame = Frame { header, bytes: seal(body), bare_size }
-  @laden_frame = frame
-  frame
+  Encoded { header, frame: seal(body), bare_size }
 }
 
 // Returns the messages in the frame that are new. A damaged frame counts as a lost one.
-pub fn Link.accept(edit self, frame: [u8]) -> List<Message> {
+pub fn Link.accept(edit self, frame: Frame) -> List<Message> {
+  if frame.crc != sealed_crc { return [] }
+
+  // A repeat is acknowledged too, since the first acknowledgment may have been lost.
+  if @last_accepted == frame {
+    @owes_acknowledgment = true
+    return []
+  }
+
   (packet, enclosures) = read_frame(frame) else return []
   while @acknowledged < packet.received and @unacknowledged.pop_front() is not none {
     @acknowledged += 1
@@ -95,7 +108,7 @@ pub fn Link.accept(edit self, frame: [u8]) -> List<Message> {
 
   if packet.messages.is_empty() { return [] }
 
-  // A repeat is acknowledged too, since the first acknowledgment may have been lost.
+  @last_accepted = frame
   @owes_acknowledgment = true
   seen = @received - packet.first
   if seen < 0 or seen >= packet.messages.size { return [] }
@@ -110,8 +123,9 @@ pub fn Link.accept(edit self, frame: [u8]) -> List<Message> {
   fresh
 }
 
-fn read_frame(frame: [u8]) -> (Packet, Enclosures?)? {
-  body = try unseal(frame)
+fn read_frame(frame: Frame) -> (Packet, Enclosures?)? {
+  sealed = frame.bytes()
+  body = try sealed.slice(0, sealed.size - checksum_size)
   var at = 0
   packet = try bytes.try_decode_at<Packet>(body, edit at)
   if at == body.size { return (packet, none) }
@@ -119,14 +133,7 @@ fn read_frame(frame: [u8]) -> (Packet, Enclosures?)? {
 }
 
 // Without the checksum, a bit that flipped in transit would get a healthy replica blamed.
-fn seal(take body: List<u8>) -> List<u8> {
+fn seal(take body: List<u8>) -> Frame {
   body.put_le32(crc.crc32(0, body))
-  body
-}
-
-fn unseal(frame: [u8]) -> [u8]? {
-  checksum_at = frame.size - checksum_size
-  checksum = try frame.le32(checksum_at)
-  body = frame[..checksum_at]
-  if crc.crc32(0, body) == checksum { body } else { none }
+  Frame.of(body)
 }

@@ -14,7 +14,7 @@ fn history(checkpoint: Size, states: List<State>) -> Message {
   Message { checkpoint, content: :history(states) }
 }
 
-fn frame_from(edit link: Link, now: Int) -> List<u8> {
+fn frame_from(edit link: Link, now: Int) -> Frame {
   link.next_frame(now) else panic("nothing is due")
 }
 
@@ -35,7 +35,7 @@ test "a message is repeated until it's acknowledged" {
 test "a vote's frame keeps its size" {
   var sender = Link.new(10)
   sender.queue(vote(0))
-  expect frame_from(edit sender, 0).size == 42
+  expect frame_from(edit sender, 0).size() == 42
 }
 
 test "the states that a vote encloses don't put off its retry" {
@@ -45,7 +45,7 @@ test "the states that a vote encloses don't put off its retry" {
     laden.queue(vote_enclosing(number, 100))
   }
 
-  expect frame_from(edit laden, 0).size > frame_from(edit bare, 0).size + retry_bytes_per_tick
+  expect frame_from(edit laden, 0).size() > frame_from(edit bare, 0).size() + retry_bytes_per_tick
   expect laden.due_at() == bare.due_at()
 }
 
@@ -54,16 +54,29 @@ test "a frame with any one bit flipped, or cut short, is ignored" {
   message = vote_enclosing(0, each(0, 2))
   sender.queue(message)
   frame = frame_from(edit sender, 0)
-  for at in 0..frame.size {
-    expect receiver.accept(frame[..at]).is_empty()
+  for at in 0..frame.size() {
+    expect receiver.accept(Frame.of(frame.bytes()[..at])).is_empty()
     for bit in 0..8 {
       var damaged = copy frame
-      damaged[at] ^= u8(1) << bit
+      damaged.flip(at * 8 + bit)
       expect receiver.accept(damaged).is_empty()
     }
   }
 
   expect receiver.accept(frame) == [message]
+}
+
+test "a repeat is acknowledged again, unless it's damaged" {
+  var sender = Link.new(10), receiver = Link.new(10)
+  sender.queue(vote(0))
+  frame = frame_from(edit sender, 0)
+  expect receiver.accept(frame) == [vote(0)]
+  _lost_acknowledgment = frame_from(edit receiver, 1)
+
+  var damaged = copy frame
+  damaged.flip(0)
+  expect receiver.accept(damaged).is_empty() and receiver.due_at() is none
+  expect receiver.accept(frame).is_empty() and receiver.due_at() is not none
 }
 
 test "a long history with a bit flipped is ignored too" (choice: u32) {
@@ -72,7 +85,7 @@ test "a long history with a bit flipped is ignored too" (choice: u32) {
   sender.queue(long)
   frame = frame_from(edit sender, 0)
   var damaged = copy frame
-  damaged[Int(choice) / 8 % frame.size] ^= u8(1) << (choice % 8)
+  damaged.flip(Int(choice) % (frame.size() * 8))
   expect receiver.accept(damaged).is_empty()
   expect receiver.accept(frame) == [long]
 }
@@ -86,10 +99,10 @@ test "retries to a silent peer cost little for each tick, whatever is queued" (s
     sender.queue(if rng.chance(0.5) { vote(number) } else { history(number, states) })
   }
 
-  frame_size = frame_from(edit sender, 0).size
+  frame_size = frame_from(edit sender, 0).size()
   ticks = 1_000
   var repeated = 0
-  for now in 1..=ticks { repeated += sender.next_frame(now)?.size else 0 }
+  for now in 1..=ticks { repeated += sender.next_frame(now)?.size() else 0 }
   expect frame_size <= repeated <= 500 * ticks
 }
 
@@ -101,7 +114,7 @@ type Event = queue(End, count: u8) | transmit(End) | deliver(End, frame: u8)
 test "each end gets the other's messages once and in order" (events: List<Event>) {
   var links = [Link.new(2), Link.new(2)]
   var queued = [List<Message>(), List<Message>()], got = [List<Message>(), List<Message>()]
-  var sent = [List<List<u8>>(), List<List<u8>>()]
+  var sent = [List<Frame>(), List<Frame>()]
   var now = 0
   for event in events {
     now += 1

@@ -3,6 +3,7 @@
 import cost
 import random
 import ./ballot { ReplicaId }
+import ./frame { Frame }
 
 pub type Percent = Int where 0 <= it <= 100
 pub type Delay = u16 where it >= 1
@@ -38,7 +39,7 @@ pub data Conditions {
   outages: List<Outage> = [],
 }
 
-pub data Delivery { arrives_at: Int, sender: ReplicaId, receiver: ReplicaId, frame: List<u8> }
+pub data Delivery { arrives_at: Int, sender: ReplicaId, receiver: ReplicaId, frame: Frame }
 
 // Counts of frames.
 pub data Traffic {
@@ -99,7 +100,7 @@ pub fn Network.new(take conditions: Conditions, take rng: random.Rng) -> Network
   Network { conditions, blackouts, rng }
 }
 
-pub fn Network.send(edit self, now: Int, sender: ReplicaId, receiver: ReplicaId, frame: [u8]) {
+pub fn Network.send(edit self, now: Int, sender: ReplicaId, receiver: ReplicaId, frame: Frame) {
   // A whole history may be sent thousands of times, so a frame's size mustn't add to the work.
   claim cost.steps() <= 10_000 + 100 * old @in_flight.size
 
@@ -109,20 +110,14 @@ pub fn Network.send(edit self, now: Int, sender: ReplicaId, receiver: ReplicaId,
     return
   }
 
-  @launch(now, sender, receiver, copy frame)
+  @launch(now, sender, receiver, frame)
   if @happens(@conditions.duplication) {
     @traffic.duplicated += 1
-    @launch(now, sender, receiver, copy frame)
+    @launch(now, sender, receiver, frame)
   }
 }
 
-fn Network.launch(
-  edit self,
-  now: Int,
-  sender: ReplicaId,
-  receiver: ReplicaId,
-  take frame: List<u8>,
-) {
+fn Network.launch(edit self, now: Int, sender: ReplicaId, receiver: ReplicaId, take frame: Frame) {
   arrives_at = now + 1 + @rng.below(@conditions.max_delay)
   if [now, arrives_at].any(time => @blackout_at(time, sender, receiver) is not none) {
     @traffic.cut_off += 1
@@ -131,8 +126,7 @@ fn Network.launch(
 
   if @happens(@conditions.damage) {
     @traffic.damaged += 1
-    bit = @rng.below(frame.size * 8)
-    frame[bit / 8] ^= u8(1) << (bit % 8)
+    frame.flip(@rng.below(frame.size() * 8))
   }
 
   @in_flight.push(Delivery { arrives_at, sender, receiver, frame }, arrives_before)

@@ -4,8 +4,8 @@ fn network_with(conditions: Conditions) -> Network { Network.new(conditions, ran
 fn arrivals(conditions: Conditions) -> List<Int> {
   var network = network_with(conditions), arrived = List<Int>()
   for now in 0..300 {
-    while network.take_arrived(now) is some(delivery) { arrived.push(delivery.frame[0]) }
-    if now < 200 { network.send(now, :a, :b, [u8(now)]) }
+    while network.take_arrived(now) is some(delivery) { arrived.push(delivery.frame.bytes()[0]) }
+    if now < 200 { network.send(now, :a, :b, Frame.of([u8(now)])) }
   }
 
   arrived
@@ -69,7 +69,7 @@ test "however outages touch or overlap, just the ticks that they cover are cut o
       for now in 0..50 {
         expect network.next_chance(now, sender, receiver) == open.first_where(time => time >= now)
         before = network.traffic.cut_off
-        network.send(now, sender, receiver, [0])
+        network.send(now, sender, receiver, Frame.of([0]))
         expect (network.traffic.cut_off == before) == (open.has(now) and open.has(now + 1))
       }
     }

@@ -139,6 +139,7 @@ These rules hold with or without `--audit` and `--plan-at`. They share three gap
 
 **What's handed to the report**
 - Each checkpoint, in order, up to and including the first with no plan. A plan counts as released if any one replica released it, even one that was then cut off for good.
+- For a stall, just the replicas that haven't passed the checkpoint before it, in order, each with the first checkpoint that it didn't pass.
 - The votes of the replica that heard the most, of those that released the plan if any did. If another replica compared a vote that this one lacks, its votes are included too.
 - The diagnosis that rests on the most histories, and of those the earliest.
 - With `--audit`, an interval is audited exactly when its plan was released and one replica holds all three histories. Its slips are the ones in those histories.
@@ -151,6 +152,8 @@ These rules hold with or without `--audit` and `--plan-at`. They share three gap
 - It doesn't wait for the third replica. Once the checkpoint is passed, the votes of two that computed the same state after that command are enough.
 - The plan after a checkpoint's own command is that checkpoint's, and is released with it.
 - The report is handed each command that was asked for, once and in rising order. It comes with its plan if any replica released one, and otherwise with none.
+- A replica that has passed the checkpoint withholds the plan only if it holds differing states for that command. Each state that it holds is the one that its owner computed there.
+- Once the checkpoint is released, the report is handed differing states exactly when some replica holds them. They're all from one replica, and no other that saw a difference holds more. The choice on a tie is only tested.
 
 ## What's only tested
 - That the links and the simulator deliver each message unchanged and under its sender's name, which the proofs about the three suppose. Damage is caught by a CRC-32, and the simulated network flips only one bit of a frame.

@@ -113,6 +113,18 @@ pub data Straggler { replica: ReplicaId, position: Size }
 
 // Returns them in the replicas' order.
 pub fn stragglers(replicas: [Replica], number: Size) -> List<Straggler> {
+  claim result.map(straggler => straggler.replica)
+    == replicas.filter(subject => subject.released.size < number).map(subject => subject.id)
+
+  // Each has yet to vote at that checkpoint, and is placed at the first that it has no plan for.
+  claim every straggler in result {
+    any subject in replicas {
+      subject.id == straggler.replica
+        and not subject.has_voted(number)
+        and subject.checkpoints.get(subject.released.size)?.position() == straggler.position
+    }
+  }
+
   replicas.filter_map(subject => {
     passed = subject.released.size
     if passed >= number { return none }
@@ -136,7 +148,9 @@ pub fn asked_plans(replicas: [Replica]) -> List<AskedPlan> {
   claim every answer in result {
     any number, checkpoint in replicas[0].checkpoints {
       any index, position in checkpoint.requests.positions() {
-        answer.position == position and answer.sums_up(replicas, number, index)
+        answer.position == position
+          and answer.sums_up(replicas, number, index)
+          and is_fullest_mismatch(answer.mismatch, replicas, number, index)
       }
     }
   }
@@ -155,6 +169,8 @@ pub fn asked_plans(replicas: [Replica]) -> List<AskedPlan> {
 
 // Of the replicas that hold differing states, this takes the first that holds the most.
 fn mismatch_at(replicas: [Replica], number: Size, index: Size) -> Ballot? {
+  claim is_fullest_mismatch(result, replicas, number, index)
+
   if replicas.all(each_replica => each_replica.released.size <= number) { return none }
   ballots = replicas.map(each_replica => each_replica.checkpoints[number].requests.ballot(index))
   ballots.filter(ballot => ballot.has_mismatch()).max_by(ballot => ballot.vote_count())
@@ -201,6 +217,29 @@ spec fn AskedPlan.sums_up(self, replicas: [Replica], number: Size, index: Size) 
   }
 
   any witness in replicas { witness.asked_plan(number, index) == @plan }
+}
+
+// The states are one replica's, and they differ. Once the checkpoint is released, no difference
+// goes unreported, and no replica that saw one holds more states.
+spec fn is_fullest_mismatch(
+  mismatch: Ballot?,
+  replicas: [Replica],
+  number: Size,
+  index: Size,
+) -> Bool {
+  opaque
+  if every other in replicas { other.released.size <= number } { return mismatch is none }
+  (mismatch is none or any holder in replicas {
+    holder.checkpoints.get(number)?.requests.ballot(index) is some(held)
+      and held.has_mismatch()
+      and mismatch == held
+  })
+    and every other in replicas {
+      if other.checkpoints.get(number)?.requests.ballot(index) is some(held)
+          and held.has_mismatch() {
+        mismatch is some(shown) and held.vote_count() <= shown.vote_count()
+      }
+    }
 }
 
 spec fn Finding.sums_up(self, replicas: [Replica], number: Int) -> Bool {

@@ -361,6 +361,32 @@ pub proof fn a_checkpoints_command_gets_its_plan(
   enclosed_is_computed(trio, id, :c, number, index)
 }
 
+// Rule 14: a replica that has passed the checkpoint withholds an asked plan only if the states that
+// it holds for it differ. Each of those is what its owner computed after that very command.
+pub proof fn a_withheld_plan_has_a_difference(
+  trio: Trio,
+  id: ReplicaId,
+  number: Size,
+  index: Size,
+) {
+  require trio.is_consistent(), trio.at(id).is_asked_for(number, index)
+
+  spec heard = trio.at(id).checkpoints[number].requests
+  claim if number < trio.at(id).released.size and trio.at(id).asked_plan(number, index) is none {
+    heard.ballot(index).has_mismatch()
+  }
+
+  claim every owner: ReplicaId {
+    if heard.ballot(index).vote(owner) is some(state) {
+      trio.at(owner).state_at(number, heard.positions()[index]) == state
+    }
+  }
+
+  enclosed_is_computed(trio, id, :a, number, index)
+  enclosed_is_computed(trio, id, :b, number, index)
+  enclosed_is_computed(trio, id, :c, number, index)
+}
+
 spec fn Replica.is_asked_for(self, number: Int, index: Int) -> Bool {
   @checkpoints.get(number) is some(checkpoint) and 0 <= index < checkpoint.requests.positions().size
 }

@@ -165,6 +165,6 @@ These rules hold with or without `--audit` and `--plan-at`. They share three gap
 - Which bits look stuck, which is compared with the model too.
 - That a small burn is at most 0.1% and a gram too high, and the figures for large burns under Limits.
 - Injecting faults, reading the log and the options, the report's words and their order, `--brief`, the exit code, and the warning about a wrong plan.
-- A log of a million commands. It takes a few seconds, and from 0.3 to 1.6 GB, since every history is kept. With `--audit` and a stuck bit that shows in every interval, it takes about 4 seconds and 1 GB, or 10 seconds and 2.2 GB with `--interval 1`. A thousand plans asked for add little. A bad network adds to the time.
+- A log of a million commands. It takes a few seconds, and from 0.3 to 1.6 GB, since every history is kept. With `--audit` and a stuck bit that shows in every interval, it takes about 4 seconds and 1 GB, or 10 seconds and 2.2 GB with `--interval 1`. A thousand plans asked for add little, and so do a thousand outages that touch, or a mismatch in one long interval at 99% loss or damage. Beyond that, the time goes with the number of frames in the `Network:` line, which can be hundreds of millions if loss and damage are both near 100%.
 
 Outside the planner, an index or a sum that the compiler can't prove safe is checked at run time, and would stop the program with exit code 101.

@@ -1,6 +1,5 @@
 // A simulated network that loses, repeats, damages, delays and reorders frames, and cuts replicas
 // off. Its seed decides every fault, so a run can be repeated.
-import cost
 import random
 import ./ballot { ReplicaId }
 import ./frame { Frame }
@@ -101,9 +100,6 @@ pub fn Network.new(take conditions: Conditions, take rng: random.Rng) -> Network
 }
 
 pub fn Network.send(edit self, now: Int, sender: ReplicaId, receiver: ReplicaId, frame: Frame) {
-  // A whole history may be sent thousands of times, so a frame's size mustn't add to the work.
-  claim cost.steps() <= 10_000 + 100 * old @in_flight.size
-
   @traffic.sent += 1
   if @happens(@conditions.loss) {
     @traffic.lost += 1
@@ -142,6 +138,7 @@ pub fn Network.take_arrived(edit self, now: Int) -> Delivery? {
   if (try @next_arrival()) <= now { @in_flight.pop(arrives_before) } else { none }
 }
 
+// This is asked of each link at each event, so it mustn't scan the outages.
 fn Network.blackout_at(self, time: Int, one: ReplicaId, other: ReplicaId) -> Blackout? {
   blackouts = @blackouts[Int(one)][Int(other)]
   started = blackouts.partition_point(blackout => blackout.start <= time)
@@ -152,9 +149,6 @@ fn Network.blackout_at(self, time: Int, one: ReplicaId, other: ReplicaId) -> Bla
 // The first tick from `time` on at which a frame between two replicas has a chance, or none if it
 // never will again.
 pub fn Network.next_chance(self, time: Int, one: ReplicaId, other: ReplicaId) -> Int? {
-  // It's asked of each link at each event, so no number or pattern of outages may make it slow.
-  claim cost.steps() <= 100
-
   if @conditions.loss == 100 or @conditions.damage == 100 { return none }
   blackout = @blackout_at(time, one, other) else return time
   Int(try blackout.end)

@@ -1,5 +1,6 @@
 #!/bin/sh
-# Tests that the built program, $PROGRAM, stays quick when large frames are repeated many times.
+# Tests that the built program, $PROGRAM, stays quick however often a large frame is repeated, and
+# however many outages there are.
 set -eu
 
 awk 'BEGIN {
@@ -15,7 +16,7 @@ expect_quick() {
   "$PROGRAM" long --brief $options > expected
   for faults in "$@"; do
     timeout 60 "$PROGRAM" long --brief $options $faults > out ||
-      { echo "$options $faults: exit code $?"; exit 1; }
+      { printf 'exit code %s: %.200s\n' $? "$options $faults"; exit 1; }
     diff expected out
   done
 }
@@ -27,3 +28,19 @@ expect_quick "$mismatch --audit" '--loss 99'
 
 # Here a frame is large because it holds many histories.
 expect_quick '--interval 30000 --audit' '--loss 99' "$mixed"
+
+# Prints 10,000 outages in no order. One starts every 100 ticks and lasts for $1, and they take
+# turns among the replicas in $2.
+outages() {
+  awk -v ticks="$1" -v replicas="$2" 'BEGIN {
+    for (n = 0; n < 10000; n++) {
+      turn = n * 7919 % 10000
+      replica = substr(replicas, turn % length(replicas) + 1, 1)
+      printf "--outage %s:%d-%d ", replica, turn * 100, turn * 100 + ticks
+    }
+  }'
+}
+
+# They touch, leave gaps, or join up only across the two ends of a link. With the audit they overlap.
+expect_quick '' "$(outages 100 C)" "$(outages 99 C)" "$(outages 100 AC)"
+expect_quick --audit "$(outages 250 ABC)"

@@ -361,7 +361,7 @@ pub proof fn a_checkpoints_command_gets_its_plan(
   enclosed_is_computed(trio, id, :c, number, index)
 }
 
-// Rule 14: a replica that has passed the checkpoint withholds an asked plan only if the states that
+// Rule 13: a replica that has passed the checkpoint withholds an asked plan only if the states that
 // it holds for it differ. Each of those is what its owner computed after that very command.
 pub proof fn a_withheld_plan_has_a_difference(
   trio: Trio,

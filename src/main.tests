@@ -3,6 +3,28 @@ import server/scenarios { CommandResult, run_command }
 
 const transfer: [u8] = embed "../examples/transfer.txt"
 
+// The sample log's right plan after each of these commands.
+const plan_4 =
+  "clock=18900 dry_mass=1200000 fuel=950000 exhaust_speed=3100000 delta_v=0 last_burn=0"
+
+const plan_5 =
+  "clock=18900 dry_mass=1200000 fuel=570588 exhaust_speed=3100000 delta_v=600000 last_burn=379412"
+
+const plan_6 =
+  "clock=65900 dry_mass=1200000 fuel=570588 exhaust_speed=3100000 delta_v=600000 last_burn=379412"
+
+const plan_7 =
+  "clock=65900 dry_mass=1200000 fuel=282047 exhaust_speed=3100000 delta_v=1150000 last_burn=288541"
+
+const plan_8 =
+  "clock=129900 dry_mass=1200000 fuel=282047 exhaust_speed=3100000 delta_v=1150000 last_burn=288541"
+
+const plan_9 =
+  "clock=129900 dry_mass=1200000 fuel=132253 exhaust_speed=3100000 delta_v=1480000 last_burn=149794"
+
+const plan_12 =
+  "clock=172900 dry_mass=1200000 fuel=125005 exhaust_speed=2200000 delta_v=1492000 last_burn=7248"
+
 fn with_tool(scene: fn()) {
   scenarios.run(main, autostart: false, files: [("log", transfer.utf8_lossy())], scene)
 }
@@ -47,14 +69,14 @@ const repaired = """
   Injected: bit 12 of B's fuel after command 6 (570588 became 566492)
 
   Checkpoint at command 4: released, A, B and C match
-    plan: clock=18900 dry_mass=1200000 fuel=950000 exhaust_speed=3100000 delta_v=0 last_burn=0
+    plan: {plan_4}
   Checkpoint at command 8: released, A and C match
-    plan: clock=129900 dry_mass=1200000 fuel=282047 exhaust_speed=3100000 delta_v=1150000 last_burn=288541
+    plan: {plan_8}
     first difference since command 4: command 6 (coast 47000), field fuel
       A=570588 B=566492 C=570588
     B was outvoted, and restored
   Checkpoint at command 12: released, A, B and C match
-    plan: clock=172900 dry_mass=1200000 fuel=125005 exhaust_speed=2200000 delta_v=1492000 last_burn=7248
+    plan: {plan_12}
 
   Network: 30 frames in 33 ticks; 3 lost, 0 duplicated, 0 damaged, 0 cut off
   Result: 3 of 3 plans released
@@ -67,24 +89,23 @@ test "a flipped bit is traced and repaired" with scenarios {
   })
 }
 
-const matching = """
-  Checkpoint at command 4: released, A, B and C match
-    plan: clock=18900 dry_mass=1200000 fuel=950000 exhaust_speed=3100000 delta_v=0 last_burn=0
-  Checkpoint at command 8: released, A and B match
-    plan: clock=129900 dry_mass=1200000 fuel=282047 exhaust_speed=3100000 delta_v=1150000 last_burn=288541
-    no vote arrived from C
-  Checkpoint at command 12: released, A and B match
-    plan: clock=172900 dry_mass=1200000 fuel=125005 exhaust_speed=2200000 delta_v=1492000 last_burn=7248
-    no vote arrived from C
-
-  Network: 40 frames in 30 ticks; 0 lost, 0 duplicated, 0 damaged, 26 cut off
-  Result: 3 of 3 plans released
-  """
-
 test "a run in which no votes differ sends just the replicas' own votes" with scenarios {
+  report = """
+    Checkpoint at command 4: released, A, B and C match
+      plan: {plan_4}
+    Checkpoint at command 8: released, A and B match
+      plan: {plan_8}
+      no vote arrived from C
+    Checkpoint at command 12: released, A and B match
+      plan: {plan_12}
+      no vote arrived from C
+
+    Network: 40 frames in 30 ticks; 0 lost, 0 duplicated, 0 damaged, 26 cut off
+    Result: 3 of 3 plans released
+    """
+
   with_tool(() => {
-    expect run_command("log --outage A:0-20 --outage C:7")
-      == CommandResult { stdout: "{matching}\n" }
+    expect run_command("log --outage A:0-20 --outage C:7") == CommandResult { stdout: "{report}\n" }
 
     faults = "--loss 20 --damage 10 --duplication 10 --outage A:0-900 --outage C:1500"
     stdout = run_command("--interval 1 {faults}", input: "load 1000000000000\n".repeat(200)).stdout
@@ -331,28 +352,28 @@ test "a fault that makes no sense is rejected" with scenarios {
   })
 }
 
-const stuck_fuel = """
-  Injected: bit 3 of B's fuel stuck at 1 from command 2
-  Injected: bit 0 of A's last_burn after command 9 (149794 became 149795)
-
-  Checkpoint at command 4: released, A and C match
-    plan: clock=18900 dry_mass=1200000 fuel=950000 exhaust_speed=3100000 delta_v=0 last_burn=0
-    first difference since the start: command 2 (load 950000), field fuel
-      A=950000 B=950008 C=950000
-    B was outvoted, and restored
-  Checkpoint at command 8: released, A, B and C match
-    plan: clock=129900 dry_mass=1200000 fuel=282047 exhaust_speed=3100000 delta_v=1150000 last_burn=288541
-  Checkpoint at command 12: released, A, B and C match
-    plan: clock=172900 dry_mass=1200000 fuel=125005 exhaust_speed=2200000 delta_v=1492000 last_burn=7248
-
-  Network: 48 frames in 14 ticks; 0 lost, 0 duplicated, 0 damaged, 0 cut off
-  Result: 3 of 3 plans released
-  """
-
 test "a stuck bit is listed before the flips, and traced like one" with scenarios {
+  report = """
+    Injected: bit 3 of B's fuel stuck at 1 from command 2
+    Injected: bit 0 of A's last_burn after command 9 (149794 became 149795)
+
+    Checkpoint at command 4: released, A and C match
+      plan: {plan_4}
+      first difference since the start: command 2 (load 950000), field fuel
+        A=950000 B=950008 C=950000
+      B was outvoted, and restored
+    Checkpoint at command 8: released, A, B and C match
+      plan: {plan_8}
+    Checkpoint at command 12: released, A, B and C match
+      plan: {plan_12}
+
+    Network: 48 frames in 14 ticks; 0 lost, 0 duplicated, 0 damaged, 0 cut off
+    Result: 3 of 3 plans released
+    """
+
   with_tool(() => {
     expect run_command("log --flip A:9:last_burn:0 --stuck B:2:fuel:3:1")
-      == CommandResult { stdout: "{stuck_fuel}\n" }
+      == CommandResult { stdout: "{report}\n" }
   })
 }
 
@@ -389,80 +410,79 @@ test "a brief report keeps a wrong plan that all three match on, and a bare stal
   })
 }
 
-fn expect_audit(faults: Str, exit_code: u8, lines: Str) {
-  expect run_command("log --audit --brief {faults}")
-    == CommandResult { exit_code, stdout: "{lines}\n" }
-}
-
-const overwritten = """
-  Checkpoint at command 8: released, A, B and C match
-    plan: clock=129900 dry_mass=1200000 fuel=282047 exhaust_speed=3100000 delta_v=1150000 last_burn=288541
-    first difference since command 4: command 5 (burn 600000), field last_burn
-      A=379412 B=379413 C=379412
-    B slipped at command 5 (burn 600000): last_burn=379413, not 379412
-  Intervals audited: 3 of 3
-    A: slipped 0, outvoted 0
-    B: slipped 1, outvoted 0
-    C: slipped 0, outvoted 0
-  Result: 3 of 3 plans released
-  """
-
 test "the audit finds an error that was overwritten before the checkpoint" with scenarios {
-  with_tool(() => { expect_audit("--flip B:5:last_burn:0", 0, overwritten) })
-}
+  report = """
+    Checkpoint at command 8: released, A, B and C match
+      plan: {plan_8}
+      first difference since command 4: command 5 (burn 600000), field last_burn
+        A=379412 B=379413 C=379412
+      B slipped at command 5 (burn 600000): last_burn=379413, not 379412
+    Intervals audited: 3 of 3
+      A: slipped 0, outvoted 0
+      B: slipped 1, outvoted 0
+      C: slipped 0, outvoted 0
+    Result: 3 of 3 plans released
+    """
 
-const upsets = """
-  Checkpoint at command 4: released, A and C match
-    plan: clock=18900 dry_mass=1200000 fuel=950000 exhaust_speed=3100000 delta_v=0 last_burn=0
-    first difference since the start: command 2 (load 950000), field dry_mass
-      A=1200000 B=1200001 C=1200000
-    B was outvoted, and restored
-    B slipped at command 2 (load 950000): dry_mass=1200001, not 1200000
-  Checkpoint at command 8: released, A and C match
-    plan: clock=129900 dry_mass=1200000 fuel=282047 exhaust_speed=3100000 delta_v=1150000 last_burn=288541
-    first difference since command 4: command 5 (burn 600000), field last_burn
-      A=379412 B=379412 C=379413
-    B was first the odd one out at command 6 (coast 47000), field dry_mass
-      A=1200000 B=1200001 C=1200000
-    B was outvoted, and restored
-    B slipped at command 6 (coast 47000): dry_mass=1200001, not 1200000
-    C slipped at command 5 (burn 600000): last_burn=379413, not 379412
-  Intervals audited: 3 of 3
-    A: slipped 0, outvoted 0
-    B: slipped 2, outvoted 2
-    C: slipped 1, outvoted 0
-  Result: 3 of 3 plans released
-  """
+  with_tool(() => { expect_brief("--audit --flip B:5:last_burn:0", 0, report) })
+}
 
 test "slips come in the order of the replicas, and are added up" with scenarios {
+  report = """
+    Checkpoint at command 4: released, A and C match
+      plan: {plan_4}
+      first difference since the start: command 2 (load 950000), field dry_mass
+        A=1200000 B=1200001 C=1200000
+      B was outvoted, and restored
+      B slipped at command 2 (load 950000): dry_mass=1200001, not 1200000
+    Checkpoint at command 8: released, A and C match
+      plan: {plan_8}
+      first difference since command 4: command 5 (burn 600000), field last_burn
+        A=379412 B=379412 C=379413
+      B was first the odd one out at command 6 (coast 47000), field dry_mass
+        A=1200000 B=1200001 C=1200000
+      B was outvoted, and restored
+      B slipped at command 6 (coast 47000): dry_mass=1200001, not 1200000
+      C slipped at command 5 (burn 600000): last_burn=379413, not 379412
+    Intervals audited: 3 of 3
+      A: slipped 0, outvoted 0
+      B: slipped 2, outvoted 2
+      C: slipped 1, outvoted 0
+    Result: 3 of 3 plans released
+    """
+
   with_tool(() => {
-    expect_audit("--flip B:2:dry_mass:0 --flip B:6:dry_mass:0 --flip C:5:last_burn:0", 0, upsets)
+    expect_brief(
+      "--audit --flip B:2:dry_mass:0 --flip B:6:dry_mass:0 --flip C:5:last_burn:0",
+      0,
+      report,
+    )
   })
 }
 
-const unaudited = """
-  Checkpoint at command 4: released, A and B match
-    plan: clock=18900 dry_mass=1200000 fuel=950000 exhaust_speed=3100000 delta_v=0 last_burn=0
-    no vote arrived from C
-  Checkpoint at command 8: released, A and B match
-    plan: clock=129900 dry_mass=1200000 fuel=282047 exhaust_speed=3100000 delta_v=1150000 last_burn=288541
-    no vote arrived from C
-    first difference since command 4: command 5 (burn 600000), field last_burn
-      A=379412 B=379413
-      C's history didn't reach this search, and might differ earlier
-  Checkpoint at command 12: released, A and B match
-    plan: clock=172900 dry_mass=1200000 fuel=125005 exhaust_speed=2200000 delta_v=1492000 last_burn=7248
-    no vote arrived from C
-  Intervals audited: 0 of 3
-    A: slipped 0, outvoted 0
-    B: slipped 0, outvoted 0
-    C: slipped 0, outvoted 0
-  Result: 3 of 3 plans released
-  """
-
 test "with a history missing, a difference is shown but counts against nobody" with scenarios {
+  report = """
+    Checkpoint at command 4: released, A and B match
+      plan: {plan_4}
+      no vote arrived from C
+    Checkpoint at command 8: released, A and B match
+      plan: {plan_8}
+      no vote arrived from C
+      first difference since command 4: command 5 (burn 600000), field last_burn
+        A=379412 B=379413
+        C's history didn't reach this search, and might differ earlier
+    Checkpoint at command 12: released, A and B match
+      plan: {plan_12}
+      no vote arrived from C
+    Intervals audited: 0 of 3
+      A: slipped 0, outvoted 0
+      B: slipped 0, outvoted 0
+      C: slipped 0, outvoted 0
+    Result: 3 of 3 plans released
+    """
+
   with_tool(() => {
-    expect_audit("--flip B:5:last_burn:0 --outage C:0", 0, unaudited)
+    expect_brief("--audit --flip B:5:last_burn:0 --outage C:0", 0, report)
   })
 }
 
@@ -483,92 +503,100 @@ test "the tally comes between the network and the result, with commas" with scen
   })
 }
 
-const failing = """
-  Checkpoint at command 8: released, A, B and C match
-    plan: clock=129900 dry_mass=1200000 fuel=282047 exhaust_speed=3100000 delta_v=1150000 last_burn=288541
-    first difference since command 4: command 5 (burn 600000), field last_burn
-      A=379412 B=379413 C=379412
-    B slipped at command 5 (burn 600000): last_burn=379413, not 379412
-  Checkpoint at command 12: released, A and C match
-    plan: clock=172900 dry_mass=1200000 fuel=125005 exhaust_speed=2200000 delta_v=1492000 last_burn=7248
-    first difference since command 8: command 9 (burn 330000), field last_burn
-      A=149794 B=149795 C=149794
-    B was outvoted, and restored
-    B slipped at command 9 (burn 330000): last_burn=149795, not 149794
-  Intervals audited: 3 of 3
-    A: slipped 0, outvoted 0
-    B: slipped 2, outvoted 1
-      FAILING: bit 0 of last_burn looks stuck at 1 since command 5
-    C: slipped 0, outvoted 0
-  Result: 3 of 3 plans released
-  """
-
 test "a stuck bit is found once the network recovers, and the exit code is 4" with scenarios {
+  report = """
+    Checkpoint at command 8: released, A, B and C match
+      plan: {plan_8}
+      first difference since command 4: command 5 (burn 600000), field last_burn
+        A=379412 B=379413 C=379412
+      B slipped at command 5 (burn 600000): last_burn=379413, not 379412
+    Checkpoint at command 12: released, A and C match
+      plan: {plan_12}
+      first difference since command 8: command 9 (burn 330000), field last_burn
+        A=149794 B=149795 C=149794
+      B was outvoted, and restored
+      B slipped at command 9 (burn 330000): last_burn=149795, not 149794
+    Intervals audited: 3 of 3
+      A: slipped 0, outvoted 0
+      B: slipped 2, outvoted 1
+        FAILING: bit 0 of last_burn looks stuck at 1 since command 5
+      C: slipped 0, outvoted 0
+    Result: 3 of 3 plans released
+    """
+
   with_tool(() => {
-    expect_audit("--stuck B:5:last_burn:0:1 --loss 30 --delay 5 --outage C:0-100", 4, failing)
+    expect_brief(
+      "--audit --stuck B:5:last_burn:0:1 --loss 30 --delay 5 --outage C:0-100",
+      4,
+      report,
+    )
   })
 }
-
-const mimicked = """
-  Checkpoint at command 4: released, A and C match
-    plan: clock=18900 dry_mass=1200000 fuel=950000 exhaust_speed=3100000 delta_v=0 last_burn=0
-    first difference since the start: command 2 (load 950000), field dry_mass
-      A=1200000 B=1200001 C=1200000
-    B was outvoted, and restored
-    B slipped at command 2 (load 950000): dry_mass=1200001, not 1200000
-  Checkpoint at command 8: released, A and C match
-    plan: clock=129900 dry_mass=1200000 fuel=282047 exhaust_speed=3100000 delta_v=1150000 last_burn=288541
-    first difference since command 4: command 6 (coast 47000), field dry_mass
-      A=1200000 B=1200001 C=1200000
-    B was outvoted, and restored
-    B slipped at command 6 (coast 47000): dry_mass=1200001, not 1200000
-  Checkpoint at command 12: released, A and C match
-    plan: clock=172900 dry_mass=1200000 fuel=125005 exhaust_speed=2200000 delta_v=1492000 last_burn=7248
-    first difference since command 8: command 9 (burn 330000), field dry_mass
-      A=1200000 B=1200001 C=1200000
-    B was outvoted, and restored
-    B slipped at command 9 (burn 330000): dry_mass=1200001, not 1200000
-  Intervals audited: 3 of 3
-    A: slipped 0, outvoted 0
-    B: slipped 3, outvoted 3
-      FAILING: bit 0 of dry_mass looks stuck at 1 since command 6
-    C: slipped 0, outvoted 0
-  Result: 3 of 3 plans released
-  """
 
 test "flips can look like a stuck bit, from the first slip after which it held" with scenarios {
+  report = """
+    Checkpoint at command 4: released, A and C match
+      plan: {plan_4}
+      first difference since the start: command 2 (load 950000), field dry_mass
+        A=1200000 B=1200001 C=1200000
+      B was outvoted, and restored
+      B slipped at command 2 (load 950000): dry_mass=1200001, not 1200000
+    Checkpoint at command 8: released, A and C match
+      plan: {plan_8}
+      first difference since command 4: command 6 (coast 47000), field dry_mass
+        A=1200000 B=1200001 C=1200000
+      B was outvoted, and restored
+      B slipped at command 6 (coast 47000): dry_mass=1200001, not 1200000
+    Checkpoint at command 12: released, A and C match
+      plan: {plan_12}
+      first difference since command 8: command 9 (burn 330000), field dry_mass
+        A=1200000 B=1200001 C=1200000
+      B was outvoted, and restored
+      B slipped at command 9 (burn 330000): dry_mass=1200001, not 1200000
+    Intervals audited: 3 of 3
+      A: slipped 0, outvoted 0
+      B: slipped 3, outvoted 3
+        FAILING: bit 0 of dry_mass looks stuck at 1 since command 6
+      C: slipped 0, outvoted 0
+    Result: 3 of 3 plans released
+    """
+
   with_tool(() => {
-    expect_audit("--flip B:2:dry_mass:0 --flip B:6:dry_mass:0 --flip B:9:dry_mass:0", 4, mimicked)
+    expect_brief(
+      "--audit --flip B:2:dry_mass:0 --flip B:6:dry_mass:0 --flip B:9:dry_mass:0",
+      4,
+      report,
+    )
   })
 }
 
-const halted = """
-  Checkpoint at command 4: released, A and C match
-    plan: clock=18900 dry_mass=1200000 fuel=950000 exhaust_speed=3100000 delta_v=0 last_burn=0
-    first difference since the start: command 1 (mass 1200000), field dry_mass
-      A=1200000 B=1200001 C=1200000
-    B was outvoted, and restored
-    B slipped at command 1 (mass 1200000): dry_mass=1200001, not 1200000
-  Checkpoint at command 8: released, A and C match
-    plan: clock=129900 dry_mass=1200000 fuel=282047 exhaust_speed=3100000 delta_v=1150000 last_burn=288541
-    first difference since command 4: command 5 (burn 600000), field dry_mass
-      A=1200000 B=1200001 C=1200000
-    B was outvoted, and restored
-    B slipped at command 5 (burn 600000): dry_mass=1200001, not 1200000
-  Checkpoint at command 12: HALTED, all three replicas differ, so none is blamed
-    first difference since command 8: command 9 (burn 330000), field dry_mass
-      A=1200000 B=1200001 C=1200000
-  Intervals audited: 2 of 3
-    A: slipped 0, outvoted 0
-    B: slipped 2, outvoted 2
-      FAILING: bit 0 of dry_mass looks stuck at 1 since command 1
-    C: slipped 0, outvoted 0
-  Result: 2 of 3 plans released
-  """
-
 test "a halt counts against nobody, and keeps its exit code" with scenarios {
+  report = """
+    Checkpoint at command 4: released, A and C match
+      plan: {plan_4}
+      first difference since the start: command 1 (mass 1200000), field dry_mass
+        A=1200000 B=1200001 C=1200000
+      B was outvoted, and restored
+      B slipped at command 1 (mass 1200000): dry_mass=1200001, not 1200000
+    Checkpoint at command 8: released, A and C match
+      plan: {plan_8}
+      first difference since command 4: command 5 (burn 600000), field dry_mass
+        A=1200000 B=1200001 C=1200000
+      B was outvoted, and restored
+      B slipped at command 5 (burn 600000): dry_mass=1200001, not 1200000
+    Checkpoint at command 12: HALTED, all three replicas differ, so none is blamed
+      first difference since command 8: command 9 (burn 330000), field dry_mass
+        A=1200000 B=1200001 C=1200000
+    Intervals audited: 2 of 3
+      A: slipped 0, outvoted 0
+      B: slipped 2, outvoted 2
+        FAILING: bit 0 of dry_mass looks stuck at 1 since command 1
+      C: slipped 0, outvoted 0
+    Result: 2 of 3 plans released
+    """
+
   with_tool(() => {
-    expect_audit("--stuck B:1:dry_mass:0:1 --flip A:11:clock:0", 1, halted)
+    expect_brief("--audit --stuck B:1:dry_mass:0:1 --flip A:11:clock:0", 1, report)
   })
 }
 
@@ -620,135 +648,131 @@ fn expect_brief(options: Str, exit_code: u8, lines: Str) {
   expect run_command("log --brief {options}") == CommandResult { exit_code, stdout: "{lines}\n" }
 }
 
-const chosen = """
-  Plan after command 1: clock=0 dry_mass=1200000 fuel=0 exhaust_speed=0 delta_v=0 last_burn=0
-  Plan after command 5: clock=18900 dry_mass=1200000 fuel=570588 exhaust_speed=3100000 delta_v=600000 last_burn=379412
-  Plan after command 9: clock=129900 dry_mass=1200000 fuel=132253 exhaust_speed=3100000 delta_v=1480000 last_burn=149794
-  Plan after command 12: clock=172900 dry_mass=1200000 fuel=125005 exhaust_speed=2200000 delta_v=1492000 last_burn=7248
-  Result: 3 of 3 plans released
-  """
-
 test "each command that's asked for gets one line, in rising order" with scenarios {
   options = "--plan-at 9 --plan-at 5 --plan-at 12 --plan-at 5 --plan-at 1"
-  with_tool(() => { expect_brief(options, 0, chosen) })
-}
+  report = """
+    Plan after command 1: clock=0 dry_mass=1200000 fuel=0 exhaust_speed=0 delta_v=0 last_burn=0
+    Plan after command 5: {plan_5}
+    Plan after command 9: {plan_9}
+    Plan after command 12: {plan_12}
+    Result: 3 of 3 plans released
+    """
 
-const chosen_after_repair = """
-  Checkpoint at command 8: released, B and C match
-    plan: clock=129900 dry_mass=1200000 fuel=282047 exhaust_speed=3100000 delta_v=1150000 last_burn=288541
-    first difference since command 4: command 5 (burn 600000), field fuel
-      A=570580 B=570588 C=570588
-    A was outvoted, and restored
-  Plan after command 5: clock=18900 dry_mass=1200000 fuel=570588 exhaust_speed=3100000 delta_v=600000 last_burn=379412
-    differs in fuel: A=570580 B=570588 C=570588
-  Plan after command 7: clock=65900 dry_mass=1200000 fuel=282047 exhaust_speed=3100000 delta_v=1150000 last_burn=288541
-    differs in fuel: A=282041 B=282047 C=282047
-    differs in last_burn: A=288539 B=288541 C=288541
-  Result: 3 of 3 plans released
-  """
+  with_tool(() => { expect_brief(options, 0, report) })
+}
 
 test "the plan after a command isn't the outvoted replica's" with scenarios {
   options = "--flip A:5:fuel:3 --loss 20 --delay 5 --plan-at 5 --plan-at 7"
-  with_tool(() => { expect_brief(options, 0, chosen_after_repair) })
-}
+  report = """
+    Checkpoint at command 8: released, B and C match
+      plan: {plan_8}
+      first difference since command 4: command 5 (burn 600000), field fuel
+        A=570580 B=570588 C=570588
+      A was outvoted, and restored
+    Plan after command 5: {plan_5}
+      differs in fuel: A=570580 B=570588 C=570588
+    Plan after command 7: {plan_7}
+      differs in fuel: A=282041 B=282047 C=282047
+      differs in last_burn: A=288539 B=288541 C=288541
+    Result: 3 of 3 plans released
+    """
 
-const chosen_at_halt = """
-  Checkpoint at command 8: HALTED, all three replicas differ, so none is blamed
-    first difference since command 4: command 5 (burn 600000), field fuel
-      A=570580 B=570588 C=570588
-  Plan after command 2: clock=0 dry_mass=1200000 fuel=950000 exhaust_speed=0 delta_v=0 last_burn=0
-  Plan after command 7: not released
-  Plan after command 9: not released
-  Result: 1 of 3 plans released
-  """
+  with_tool(() => { expect_brief(options, 0, report) })
+}
 
 test "no plan is given in or after an interval that halted" with scenarios {
   options = "--flip A:5:fuel:3 --flip C:7:clock:0 --plan-at 2 --plan-at 7 --plan-at 9"
-  with_tool(() => { expect_brief(options, 1, chosen_at_halt) })
-}
+  report = """
+    Checkpoint at command 8: HALTED, all three replicas differ, so none is blamed
+      first difference since command 4: command 5 (burn 600000), field fuel
+        A=570580 B=570588 C=570588
+    Plan after command 2: clock=0 dry_mass=1200000 fuel=950000 exhaust_speed=0 delta_v=0 last_burn=0
+    Plan after command 7: not released
+    Plan after command 9: not released
+    Result: 1 of 3 plans released
+    """
 
-const chosen_at_stall = """
-  Checkpoint at command 4: released, A and B match
-    plan: clock=18900 dry_mass=1200000 fuel=950000 exhaust_speed=3100000 delta_v=0 last_burn=0
-    no vote arrived from C
-  Checkpoint at command 8: released, A and B match
-    plan: clock=129900 dry_mass=1200000 fuel=282047 exhaust_speed=3100000 delta_v=1150000 last_burn=288541
-    no vote arrived from C
-  Checkpoint at command 12: STALLED, two replicas differ, so neither is blamed
-    no vote arrived from C
-    first difference since command 8: command 9 (burn 330000), field fuel
-      A=132245 B=132253
-      C's history didn't reach this search, and might differ earlier
-    C is still waiting at command 4
-  Plan after command 5: clock=18900 dry_mass=1200000 fuel=570588 exhaust_speed=3100000 delta_v=600000 last_burn=379412
-  Plan after command 11: not released
-  Result: 2 of 3 plans released
-  """
+  with_tool(() => { expect_brief(options, 1, report) })
+}
 
 test "no plan is given in an interval that stalled" with scenarios {
   options = "--flip A:9:fuel:3 --outage C:0 --plan-at 5 --plan-at 11"
-  with_tool(() => { expect_brief(options, 1, chosen_at_stall) })
-}
+  report = """
+    Checkpoint at command 4: released, A and B match
+      plan: {plan_4}
+      no vote arrived from C
+    Checkpoint at command 8: released, A and B match
+      plan: {plan_8}
+      no vote arrived from C
+    Checkpoint at command 12: STALLED, two replicas differ, so neither is blamed
+      no vote arrived from C
+      first difference since command 8: command 9 (burn 330000), field fuel
+        A=132245 B=132253
+        C's history didn't reach this search, and might differ earlier
+      C is still waiting at command 4
+    Plan after command 5: {plan_5}
+    Plan after command 11: not released
+    Result: 2 of 3 plans released
+    """
 
-const chosen_wrong = """
-  Checkpoint at command 12: released, A and B match
-    plan: clock=172900 dry_mass=1200000 fuel=124997 exhaust_speed=2200000 delta_v=1492000 last_burn=7248
-    WARNING: this plan is wrong
-    first difference since command 8: command 9 (burn 330000), field fuel
-      A=132245 B=132245 C=132253
-    C was outvoted, and restored
-  Plan after command 8: clock=129900 dry_mass=1200000 fuel=282047 exhaust_speed=3100000 delta_v=1150000 last_burn=288541
-  Plan after command 9: clock=129900 dry_mass=1200000 fuel=132245 exhaust_speed=3100000 delta_v=1480000 last_burn=149794
-    WARNING: this plan is wrong
-    differs in fuel: A=132245 B=132245 C=132253
-  Plan after command 12: clock=172900 dry_mass=1200000 fuel=124997 exhaust_speed=2200000 delta_v=1492000 last_burn=7248
-    WARNING: this plan is wrong
-    differs in fuel: A=124997 B=124997 C=125005
-  Result: 3 of 3 plans released
-  WARNING: 2 wrong plans released, the first at command 9. Two replicas reached the same wrong state, which no vote can catch.
-  """
+  with_tool(() => { expect_brief(options, 1, report) })
+}
 
 test "each command with a wrong plan is marked, and counted once" with scenarios {
   options = "--flip A:9:fuel:3 --flip B:9:fuel:3 --plan-at 8 --plan-at 9 --plan-at 12"
-  with_tool(() => { expect_brief(options, 3, chosen_wrong) })
-}
+  report = """
+    Checkpoint at command 12: released, A and B match
+      plan: clock=172900 dry_mass=1200000 fuel=124997 exhaust_speed=2200000 delta_v=1492000 last_burn=7248
+      WARNING: this plan is wrong
+      first difference since command 8: command 9 (burn 330000), field fuel
+        A=132245 B=132245 C=132253
+      C was outvoted, and restored
+    Plan after command 8: {plan_8}
+    Plan after command 9: clock=129900 dry_mass=1200000 fuel=132245 exhaust_speed=3100000 delta_v=1480000 last_burn=149794
+      WARNING: this plan is wrong
+      differs in fuel: A=132245 B=132245 C=132253
+    Plan after command 12: clock=172900 dry_mass=1200000 fuel=124997 exhaust_speed=2200000 delta_v=1492000 last_burn=7248
+      WARNING: this plan is wrong
+      differs in fuel: A=124997 B=124997 C=125005
+    Result: 3 of 3 plans released
+    WARNING: 2 wrong plans released, the first at command 9. Two replicas reached the same wrong state, which no vote can catch.
+    """
 
-const chosen_in_audit = """
-  Checkpoint at command 6: released, A and C match
-    plan: clock=65900 dry_mass=1200000 fuel=570588 exhaust_speed=3100000 delta_v=600000 last_burn=379412
-    first difference since the start: command 2 (load 950000), field clock
-      A=0 B=1099511627776 C=0
-    B was outvoted, and restored
-    B slipped at command 2 (load 950000): clock=1099511627776, not 0
-  Checkpoint at command 12: released, A and C match
-    plan: clock=172900 dry_mass=1200000 fuel=125005 exhaust_speed=2200000 delta_v=1492000 last_burn=7248
-    first difference since command 6: command 7 (burn 550000), field clock
-      A=65900 B=1099511693676 C=65900
-    B was outvoted, and restored
-    B slipped at command 7 (burn 550000): clock=1099511693676, not 65900
-  Plan after command 7: clock=65900 dry_mass=1200000 fuel=282047 exhaust_speed=3100000 delta_v=1150000 last_burn=288541
-    differs in clock: A=65900 B=1099511693676 C=65900
-  Intervals audited: 2 of 2
-    A: slipped 0, outvoted 0
-    B: slipped 2, outvoted 2
-      FAILING: bit 40 of clock looks stuck at 1 since command 2
-    C: slipped 0, outvoted 0
-  Result: 2 of 2 plans released
-  """
+  with_tool(() => { expect_brief(options, 3, report) })
+}
 
 test "the plans that are asked for come before the tally, which doesn't count them" with scenarios {
   options = "--audit --interval 6 --stuck B:2:clock:40:1 --plan-at 7"
-  with_tool(() => { expect_brief(options, 4, chosen_in_audit) })
-}
+  report = """
+    Checkpoint at command 6: released, A and C match
+      plan: {plan_6}
+      first difference since the start: command 2 (load 950000), field clock
+        A=0 B=1099511627776 C=0
+      B was outvoted, and restored
+      B slipped at command 2 (load 950000): clock=1099511627776, not 0
+    Checkpoint at command 12: released, A and C match
+      plan: {plan_12}
+      first difference since command 6: command 7 (burn 550000), field clock
+        A=65900 B=1099511693676 C=65900
+      B was outvoted, and restored
+      B slipped at command 7 (burn 550000): clock=1099511693676, not 65900
+    Plan after command 7: {plan_7}
+      differs in clock: A=65900 B=1099511693676 C=65900
+    Intervals audited: 2 of 2
+      A: slipped 0, outvoted 0
+      B: slipped 2, outvoted 2
+        FAILING: bit 40 of clock looks stuck at 1 since command 2
+      C: slipped 0, outvoted 0
+    Result: 2 of 2 plans released
+    """
 
-const after_first_burn =
-  "Plan after command 5: clock=18900 dry_mass=1200000 fuel=570588 exhaust_speed=3100000 "
-    + "delta_v=600000 last_burn=379412"
+  with_tool(() => { expect_brief(options, 4, report) })
+}
 
 test "the plans that are asked for follow the last checkpoint's lines" with scenarios {
   with_tool(() => {
     expect run_command("log --flip B:6:fuel:12 --loss 20 --delay 5 --plan-at 5").stdout
-      == repaired.replace("\n\nNetwork", "\n{after_first_burn}\n\nNetwork") + "\n"
+      == repaired.replace("\n\nNetwork", "\nPlan after command 5: {plan_5}\n\nNetwork") + "\n"
   })
 }
 
@@ -759,9 +783,15 @@ test "an error that's overwritten before the checkpoint doesn't get into a plan"
     ("B", "A=379412 B=379413 C=379412"),
     ("C", "A=379412 B=379412 C=379413"),
   )
-  lines = "{after_first_burn}\n  differs in last_burn: {values}\nResult: 3 of 3 plans released"
+
+  report = """
+    Plan after command 5: {plan_5}
+      differs in last_burn: {values}
+    Result: 3 of 3 plans released
+    """
+
   with_tool(() => {
-    expect_brief("--flip {bad}:5:last_burn:0 --plan-at 5", 0, lines)
+    expect_brief("--flip {bad}:5:last_burn:0 --plan-at 5", 0, report)
   })
 }
 
@@ -774,7 +804,9 @@ fn expect_asked(options: Str, exit_code: u8, answers: [Str]) {
 
 test "a replica that's outvoted later still settles an earlier plan" with scenarios {
   with_tool(() => {
-    expect_asked("--flip A:5:last_burn:0 --flip C:6:fuel:0 --plan-at 5", 0, [after_first_burn])
+    expect_asked("--flip A:5:last_burn:0 --flip C:6:fuel:0 --plan-at 5", 0, [
+      "Plan after command 5: {plan_5}",
+    ])
   })
 }
 
@@ -787,85 +819,82 @@ test "a plan that no two replicas are known to share isn't released" with scenar
   })
 }
 
-const differing = """
-  Plan after command 5: clock=18900 dry_mass=1200000 fuel=570588 exhaust_speed=3100000 delta_v=600000 last_burn=379412
-    differs in last_burn: A=379413 B=379412 C=379412
-  Plan after command 7: clock=65900 dry_mass=1200000 fuel=282047 exhaust_speed=3100000 delta_v=1150000 last_burn=288541
-  Result: 3 of 3 plans released
-  """
-
 test "a difference after an asked command is shown, though its plan is released" with scenarios {
+  report = """
+    Plan after command 5: {plan_5}
+      differs in last_burn: A=379413 B=379412 C=379412
+    Plan after command 7: {plan_7}
+    Result: 3 of 3 plans released
+    """
+
   with_tool(() => {
-    expect_brief("--flip A:5:last_burn:0 --plan-at 5 --plan-at 7", 0, differing)
+    expect_brief("--flip A:5:last_burn:0 --plan-at 5 --plan-at 7", 0, report)
   })
 }
-
-const withheld = """
-  Checkpoint at command 4: released, A and B match
-    plan: clock=18900 dry_mass=1200000 fuel=950000 exhaust_speed=3100000 delta_v=0 last_burn=0
-    no vote arrived from C
-  Checkpoint at command 8: released, A and B match
-    plan: clock=129900 dry_mass=1200000 fuel=282047 exhaust_speed=3100000 delta_v=1150000 last_burn=288541
-    no vote arrived from C
-  Checkpoint at command 12: released, A and B match
-    plan: clock=172900 dry_mass=1200000 fuel=125005 exhaust_speed=2200000 delta_v=1492000 last_burn=7248
-    no vote arrived from C
-  Plan after command 5: not released
-    differs in last_burn: A=379413 B=379412
-  Result: 3 of 3 plans released
-  """
 
 test "a plan that's withheld shows what differed" with scenarios {
+  report = """
+    Checkpoint at command 4: released, A and B match
+      plan: {plan_4}
+      no vote arrived from C
+    Checkpoint at command 8: released, A and B match
+      plan: {plan_8}
+      no vote arrived from C
+    Checkpoint at command 12: released, A and B match
+      plan: {plan_12}
+      no vote arrived from C
+    Plan after command 5: not released
+      differs in last_burn: A=379413 B=379412
+    Result: 3 of 3 plans released
+    """
+
   with_tool(() => {
-    expect_brief("--flip A:5:last_burn:0 --outage C:0 --plan-at 5", 1, withheld)
+    expect_brief("--flip A:5:last_burn:0 --outage C:0 --plan-at 5", 1, report)
   })
 }
-
-const all_differing = """
-  Checkpoint at command 8: released, A and B match
-    plan: clock=129900 dry_mass=1200000 fuel=282047 exhaust_speed=3100000 delta_v=1150000 last_burn=288541
-    first difference since command 4: command 5 (burn 600000), field fuel
-      A=570588 B=570588 C=570580
-    C was outvoted, and restored
-  Plan after command 5: not released
-    differs in fuel: A=570588 B=570588 C=570580
-    differs in last_burn: A=379413 B=379412 C=379412
-  Plan after command 9: clock=129900 dry_mass=1200000 fuel=132253 exhaust_speed=3100000 delta_v=1480000 last_burn=149794
-  Result: 3 of 3 plans released
-  """
 
 test "three different states withhold just that plan, with a line for each field" with scenarios {
   options = "--flip A:5:last_burn:0 --flip C:5:fuel:3 --plan-at 5 --plan-at 9"
-  with_tool(() => { expect_brief(options, 1, all_differing) })
-}
+  report = """
+    Checkpoint at command 8: released, A and B match
+      plan: {plan_8}
+      first difference since command 4: command 5 (burn 600000), field fuel
+        A=570588 B=570588 C=570580
+      C was outvoted, and restored
+    Plan after command 5: not released
+      differs in fuel: A=570588 B=570588 C=570580
+      differs in last_burn: A=379413 B=379412 C=379412
+    Plan after command 9: {plan_9}
+    Result: 3 of 3 plans released
+    """
 
-const differing_late = """
-  Plan after command 6: clock=65900 dry_mass=1200000 fuel=570588 exhaust_speed=3100000 delta_v=600000 last_burn=379412
-    differs in last_burn: A=379412 B=379412 C=379413
-  Result: 3 of 3 plans released
-  """
+  with_tool(() => { expect_brief(options, 1, report) })
+}
 
 test "a state that arrives long after the plan's release is shown too" with scenarios {
   options = "--flip C:5:last_burn:0 --outage C:0-100 --plan-at 6"
-  with_tool(() => { expect_brief(options, 0, differing_late) })
+  report = """
+    Plan after command 6: {plan_6}
+      differs in last_burn: A=379412 B=379412 C=379413
+    Result: 3 of 3 plans released
+    """
+
+  with_tool(() => { expect_brief(options, 0, report) })
 }
 
 test "a wrong plan is counted though every checkpoint's is right" with scenarios {
-  with_tool(() => {
-    faults = "--flip A:5:last_burn:0 --flip B:5:last_burn:0 --flip A:6:last_burn:1"
-    expect_brief(
-      "{faults} --plan-at 6 --plan-at 5",
-      3,
-      after_first_burn.replace("379412", "379413")
-        + "\n  WARNING: this plan is wrong\n"
-        + "  differs in last_burn: A=379413 B=379413 C=379412\n"
-        + "Plan after command 6: not released\n"
-        + "  differs in last_burn: A=379415 B=379413 C=379412\n"
-        + "Result: 3 of 3 plans released\n"
-        + "WARNING: 1 wrong plan released, the first at command 5. "
-        + "Two replicas reached the same wrong state, which no vote can catch.",
-    )
-  })
+  faults = "--flip A:5:last_burn:0 --flip B:5:last_burn:0 --flip A:6:last_burn:1"
+  report = """
+    Plan after command 5: {plan_5.replace("379412", "379413")}
+      WARNING: this plan is wrong
+      differs in last_burn: A=379413 B=379413 C=379412
+    Plan after command 6: not released
+      differs in last_burn: A=379415 B=379413 C=379412
+    Result: 3 of 3 plans released
+    WARNING: 1 wrong plan released, the first at command 5. Two replicas reached the same wrong state, which no vote can catch.
+    """
+
+  with_tool(() => { expect_brief("{faults} --plan-at 6 --plan-at 5", 3, report) })
 }
 
 test "anything but the number of a command is refused as --plan-at" with scenarios {
@@ -877,42 +906,51 @@ test "anything but the number of a command is refused as --plan-at" with scenari
   })
 }
 
-const left_waiting = """
-  Checkpoint at command 4: released, B and C match
-    plan: clock=18900 dry_mass=1200000 fuel=950000 exhaust_speed=3100000 delta_v=0 last_burn=0
-    no replica heard all three votes, but another saw that A and B differ
-    first difference since the start: command 2 (load 950000), field fuel
-      A=950008 B=950000
-      C's history didn't reach this search, and might differ earlier
-  Checkpoint at command 8: STALLED, no replica had two votes to compare
-    A is still waiting at command 4
-    B is still waiting at command 4
-  Result: 1 of 3 plans released
-  """
-
 test "a stall names the replicas that are waiting at an earlier checkpoint" with scenarios {
   options = "--flip A:2:fuel:3 --delay 2 --outage C:6 --seed 5"
-  with_tool(() => { expect_brief(options, 1, left_waiting) })
+  report = """
+    Checkpoint at command 4: released, B and C match
+      plan: {plan_4}
+      no replica heard all three votes, but another saw that A and B differ
+      first difference since the start: command 2 (load 950000), field fuel
+        A=950008 B=950000
+        C's history didn't reach this search, and might differ earlier
+    Checkpoint at command 8: STALLED, no replica had two votes to compare
+      A is still waiting at command 4
+      B is still waiting at command 4
+    Result: 1 of 3 plans released
+    """
+
+  with_tool(() => { expect_brief(options, 1, report) })
 }
 
-const overlapping = """
-  Injected: bit 3 of B's fuel after command 2 (1000 became 992)
-
-  Checkpoint at command 4: released, A and C match
-    plan: clock=0 dry_mass=1000 fuel=990 exhaust_speed=1000 delta_v=5 last_burn=10
-    first difference since the start: command 2 (load 1000), field fuel
-      A=1000 B=992 C=1000
-    B was outvoted, and restored
-
-  Network: 49 frames in 51 ticks; 12 lost, 0 duplicated, 0 damaged, 10 cut off
-  Result: 1 of 1 plan released
-  """
-
-test "outages that touch or overlap act as one, and other odd characters are read" with scenarios {
+test "outages that touch or overlap act as one" with scenarios {
   outages = each("--outage C:15-40 --outage C:0-10 --outage C:10-20", "--outage C:0-40")
-  log = "mass 1000 # Å, Δv…\n\u{c}\nload 1000 #\ta tab\nengine 1000\nburn 5\n"
+  log = "mass 1000\nload 1000\nengine 1000\nburn 5\n"
+  report = """
+    Injected: bit 3 of B's fuel after command 2 (1000 became 992)
+
+    Checkpoint at command 4: released, A and C match
+      plan: clock=0 dry_mass=1000 fuel=990 exhaust_speed=1000 delta_v=5 last_burn=10
+      first difference since the start: command 2 (load 1000), field fuel
+        A=1000 B=992 C=1000
+      B was outvoted, and restored
+
+    Network: 49 frames in 51 ticks; 12 lost, 0 duplicated, 0 damaged, 10 cut off
+    Result: 1 of 1 plan released
+    """
+
   with_tool(() => {
     expect run_command("{outages} --flip B:2:fuel:3 --loss 30", input: log)
-      == CommandResult { stdout: "{overlapping}\n" }
+      == CommandResult { stdout: "{report}\n" }
+  })
+}
+
+test "odd characters that can't hide a command are read" with scenarios {
+  odd = "mass 1000 # Å, Δv…\n\u{c}\nload 1000 #\ta tab\nengine 1000\nburn 5\n"
+  plain = "mass 1000\nload 1000\nengine 1000\nburn 5\n"
+  with_tool(() => {
+    result = run_command("", input: odd)
+    expect result.exit_code == 0 and result == run_command("", input: plain)
   })
 }

@@ -31,6 +31,18 @@ test "a message is repeated until it's acknowledged" {
   expect sender.due_at() is none and receiver.due_at() is none
 }
 
+test "a repeated frame acknowledges what has arrived since it was first sent" {
+  var one = Link.new(10), other = Link.new(10)
+  one.queue(vote(0))
+  other.queue(vote(0))
+  _lost = frame_from(edit one, 0)
+  expect one.accept(frame_from(edit other, 0)) == [vote(0)]
+
+  _lost_acknowledgment = frame_from(edit one, 1)
+  expect other.accept(frame_from(edit one, 10)) == [vote(0)]
+  expect other.unacknowledged.is_empty()
+}
+
 // A frame's size decides when it's repeated, so a larger vote would change the timing of every run.
 test "a vote's frame keeps its size" {
   var sender = Link.new(10)

@@ -168,6 +168,29 @@ test "no plan is given in an interval that stalled" with scenarios {
   with_tool(() => { expect_brief(options, 1, report) })
 }
 
+test "a stall's lines come before the asked plans and the tally" with scenarios {
+  options = "--audit --interval 6 --flip A:9:fuel:3 --outage C:0 --plan-at 11"
+  report = """
+    Checkpoint at command 6: released, A and B match
+      plan: {plan_6}
+      no vote arrived from C
+    Checkpoint at command 12: STALLED, two replicas differ, so neither is blamed
+      no vote arrived from C
+      first difference since command 6: command 9 (burn 330000), field fuel
+        A=132245 B=132253
+        C's history didn't reach this search, and might differ earlier
+      C is still waiting at command 6
+    Plan after command 11: not released
+    Intervals audited: 0 of 2
+      A: slipped 0, outvoted 0
+      B: slipped 0, outvoted 0
+      C: slipped 0, outvoted 0
+    Result: 1 of 2 plans released
+    """
+
+  with_tool(() => { expect_brief(options, 1, report) })
+}
+
 test "a plan that no two replicas are known to share isn't released" with scenarios {
   faults = each("--outage C:0", "--flip B:5:last_burn:1", "--flip C:5:fuel:0")
   with_tool(() => {
@@ -211,6 +234,36 @@ test "three different states withhold just that plan, with a line for each field
       differs in last_burn: A=379413 B=379412 C=379412
     Plan after command 9: {plan_9}
     Result: 3 of 3 plans released
+    """
+
+  with_tool(() => { expect_brief(options, 1, report) })
+}
+
+test "a withheld plan's exit code comes before a failing replica's" with scenarios {
+  options = "--audit --interval 6 --stuck B:2:clock:40:1 --flip A:7:last_burn:0 --plan-at 7"
+  report = """
+    Checkpoint at command 6: released, A and C match
+      plan: {plan_6}
+      first difference since the start: command 2 (load 950000), field clock
+        A=0 B=1099511627776 C=0
+      B was outvoted, and restored
+      B slipped at command 2 (load 950000): clock=1099511627776, not 0
+    Checkpoint at command 12: released, A and C match
+      plan: {plan_12}
+      first difference since command 6: command 7 (burn 550000), field clock
+        A=65900 B=1099511693676 C=65900
+      B was outvoted, and restored
+      A slipped at command 7 (burn 550000): last_burn=288540, not 288541
+      B slipped at command 7 (burn 550000): clock=1099511693676, not 65900
+    Plan after command 7: not released
+      differs in clock: A=65900 B=1099511693676 C=65900
+      differs in last_burn: A=288540 B=288541 C=288541
+    Intervals audited: 2 of 2
+      A: slipped 1, outvoted 0
+      B: slipped 2, outvoted 2
+        FAILING: bit 40 of clock looks stuck at 1 since command 2
+      C: slipped 0, outvoted 0
+    Result: 2 of 2 plans released
     """
 
   with_tool(() => { expect_brief(options, 1, report) })

@@ -1,6 +1,6 @@
 // Tests `--audit`: first the slips and the tally, and then the bits that look stuck.
 import server/scenarios { run_command }
-import ../main { expect_brief, plan_4, plan_8, plan_12, with_tool }
+import ../main { expect_brief, plan_4, plan_5, plan_8, plan_12, with_tool }
 
 test "the audit finds an error that was overwritten before the checkpoint" with scenarios {
   report = """
@@ -76,6 +76,44 @@ test "with a history missing, a difference is shown but counts against nobody" w
   with_tool(() => {
     expect_brief("--audit --flip B:5:last_burn:0 --outage C:0", 0, report)
   })
+}
+
+test "an interval is audited if the third history arrives, though its vote doesn't" with scenarios {
+  options =
+    "--audit --interval 12 --flip C:5:last_burn:0 --plan-at 5 --loss 50 --outage C:14 --seed 11"
+  report = """
+    Checkpoint at command 12: released, A and B match
+      plan: {plan_12}
+      no vote arrived from C
+      first difference since the start: command 5 (burn 600000), field last_burn
+        A=379412 B=379412 C=379413
+      C slipped at command 5 (burn 600000): last_burn=379413, not 379412
+    Plan after command 5: {plan_5}
+    Intervals audited: 1 of 1
+      A: slipped 0, outvoted 0
+      B: slipped 0, outvoted 0
+      C: slipped 1, outvoted 0
+    Result: 1 of 1 plan released
+    """
+
+  with_tool(() => { expect_brief(options, 0, report) })
+}
+
+test "three different values are nobody's slip" with scenarios {
+  options = "--audit --flip A:5:last_burn:0 --flip B:5:last_burn:1"
+  report = """
+    Checkpoint at command 8: released, A, B and C match
+      plan: {plan_8}
+      first difference since command 4: command 5 (burn 600000), field last_burn
+        A=379413 B=379414 C=379412
+    Intervals audited: 3 of 3
+      A: slipped 0, outvoted 0
+      B: slipped 0, outvoted 0
+      C: slipped 0, outvoted 0
+    Result: 3 of 3 plans released
+    """
+
+  with_tool(() => { expect_brief(options, 0, report) })
 }
 
 test "a halt counts against nobody, and keeps its exit code" with scenarios {
@@ -234,4 +272,28 @@ test "two machines with the same error make the healthy one slip, and the exit c
     expect result.stdout.contains("  B slipped at command 1 (mass 1200000): clock=0, not 1\n")
     expect result.exit_code == 3 and result.stdout.contains("FAILING: bit 63 of fuel")
   })
+}
+
+test "two machines with the same error can get the healthy one called failing" with scenarios {
+  flips = ["A:5", "B:5", "A:9", "B:9"].map(place => "--flip {place}:last_burn:40").join(" ")
+  report = """
+    Checkpoint at command 8: released, A, B and C match
+      plan: {plan_8}
+      first difference since command 4: command 5 (burn 600000), field last_burn
+        A=1099512007188 B=1099512007188 C=379412
+      C slipped at command 5 (burn 600000): last_burn=379412, not 1099512007188
+    Checkpoint at command 12: released, A, B and C match
+      plan: {plan_12}
+      first difference since command 8: command 9 (burn 330000), field last_burn
+        A=1099511777570 B=1099511777570 C=149794
+      C slipped at command 9 (burn 330000): last_burn=149794, not 1099511777570
+    Intervals audited: 3 of 3
+      A: slipped 0, outvoted 0
+      B: slipped 0, outvoted 0
+      C: slipped 2, outvoted 0
+        FAILING: bit 40 of last_burn looks stuck at 0 since command 5
+    Result: 3 of 3 plans released
+    """
+
+  with_tool(() => { expect_brief("--audit {flips}", 4, report) })
 }

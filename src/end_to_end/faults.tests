@@ -1,6 +1,6 @@
 // Tests that each option injects the fault that it names.
 import server/scenarios { CommandResult, run_command }
-import ../main { plan_4, plan_8, plan_12, with_tool }
+import ../main { plan_4, plan_7, plan_8, plan_12, with_tool }
 
 test "a stuck bit is listed before the flips, and traced like one" with scenarios {
   report = """
@@ -86,5 +86,67 @@ test "outages that touch or overlap act as one" with scenarios {
   with_tool(() => {
     expect run_command("{outages} --flip B:2:fuel:3 --loss 30", input: log)
       == CommandResult { stdout: "{report}\n" }
+  })
+}
+
+test "the network's line counts every frame, with the audit and an asked plan" with scenarios {
+  options = "--audit --flip B:6:fuel:12 --plan-at 7"
+  network = "--loss 20 --damage 20 --duplication 20 --delay 5 --seed 4"
+  report = """
+    Injected: bit 12 of B's fuel after command 6 (570588 became 566492)
+
+    Checkpoint at command 4: released, A, B and C match
+      plan: {plan_4}
+    Checkpoint at command 8: released, A and C match
+      plan: {plan_8}
+      first difference since command 4: command 6 (coast 47000), field fuel
+        A=570588 B=566492 C=570588
+      B was outvoted, and restored
+      B slipped at command 6 (coast 47000): fuel=566492, not 570588
+    Checkpoint at command 12: released, A, B and C match
+      plan: {plan_12}
+    Plan after command 7: {plan_7}
+      differs in fuel: A=282047 B=278619 C=282047
+      differs in last_burn: A=288541 B=287873 C=288541
+
+    Network: 83 frames in 45 ticks; 21 lost, 14 duplicated, 9 damaged, 0 cut off
+    Intervals audited: 3 of 3
+      A: slipped 0, outvoted 0
+      B: slipped 1, outvoted 1
+      C: slipped 0, outvoted 0
+    Result: 3 of 3 plans released
+    """
+
+  with_tool(() => {
+    expect run_command("log {options} {network}") == CommandResult { stdout: "{report}\n" }
+  })
+}
+
+test "the network's line counts every frame, with random flips and a long outage" with scenarios {
+  options = "--random-flips 3 --damage 20 --duplication 10 --outage C:0-100 --seed 1"
+  report = """
+    Injected: bit 13 of A's last_burn after command 2 (0 became 8192)
+    Injected: bit 5 of A's last_burn after command 10 (149794 became 149762)
+    Injected: bit 52 of B's clock after command 10 (129900 became 4503599627500396)
+
+    Checkpoint at command 4: released, B and C match
+      plan: {plan_4}
+      first difference since the start: command 2 (load 950000), field last_burn
+        A=8192 B=0 C=0
+      A was outvoted, and restored
+    Checkpoint at command 8: released, A, B and C match
+      plan: {plan_8}
+    Checkpoint at command 12: released, A and C match
+      plan: {plan_12}
+      first difference since command 8: command 10 (engine 2200000), field clock
+        A=129900 B=4503599627500396 C=129900
+      B was outvoted, and restored
+
+    Network: 74 frames in 118 ticks; 0 lost, 8 duplicated, 8 damaged, 9 cut off
+    Result: 3 of 3 plans released
+    """
+
+  with_tool(() => {
+    expect run_command("log {options}") == CommandResult { stdout: "{report}\n" }
   })
 }

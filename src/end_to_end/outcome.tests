@@ -1,6 +1,6 @@
 // Tests the exit code, the warnings about wrong plans, and what `--brief` keeps.
 import server/scenarios { CommandResult, run_command }
-import ../main { expect_verdicts, with_tool }
+import ../main { expect_brief, expect_verdicts, with_tool }
 
 fn expect_ending(options: Str, exit_code: u8, ending: Str) {
   result = run_command("log {options}")
@@ -23,6 +23,25 @@ test "a wrong plan that follows another is marked too" with scenarios {
     expect stdout.contains("last_burn=7248\n  WARNING: this plan is wrong\n")
     expect stdout.contains("WARNING: 2 wrong plans released, the first at command 8. ")
   })
+}
+
+test "a wrong plan's exit code comes before a later halt's" with scenarios {
+  options = "--flip A:2:clock:0 --flip B:2:clock:0 --flip A:5:fuel:3 --flip C:7:clock:1"
+  report = """
+    Checkpoint at command 4: released, A and B match
+      plan: clock=18901 dry_mass=1200000 fuel=950000 exhaust_speed=3100000 delta_v=0 last_burn=0
+      WARNING: this plan is wrong
+      first difference since the start: command 2 (load 950000), field clock
+        A=1 B=1 C=0
+      C was outvoted, and restored
+    Checkpoint at command 8: HALTED, all three replicas differ, so none is blamed
+      first difference since command 4: command 5 (burn 600000), field fuel
+        A=570580 B=570588 C=570588
+    Result: 1 of 3 plans released
+    WARNING: 1 wrong plan released, the first at command 4. Two replicas reached the same wrong state, which no vote can catch.
+    """
+
+  with_tool(() => { expect_brief(options, 3, report) })
 }
 
 test "different errors that make two replicas skip a burn aren't called the same" with scenarios {

@@ -2,7 +2,7 @@
 import random
 import ./ballot { ReplicaId }
 import ./memory { Flip }
-import ./model { Place, Round, Row, cut_off_for_good, random_scenario, row_of }
+import ./model { Place, Round, Row, cut_off_for_good, random_scenario, row_of, scenario_with_cuts }
 import ./network { Outage }
 import ./planner { Field }
 import ./replica { Message }
@@ -297,8 +297,7 @@ test "those runs end in every way" {
 test "with two replicas cut off for good, each concludes just what it heard" (seed: Int) {
   var rng = random.new(seed)
   for _ in 0..10 {
-    var scenario = random_scenario(edit rng)
-    for _ in 0..2 { _ = cut_off_for_good(edit scenario, edit rng) }
+    scenario = scenario_with_cuts(edit rng, min_cuts: 2)
     _ = expect_sound_run(scenario, simulation.run(scenario))
   }
 }

@@ -255,6 +255,13 @@ pub fn random_scenario(edit rng: random.Rng) -> Scenario {
   }
 }
 
+// A random scenario with up to two more outages, which never end. Both may be the same replica's.
+pub fn scenario_with_cuts(edit rng: random.Rng, min_cuts: Int = 0) -> Scenario {
+  var scenario = random_scenario(edit rng)
+  for _ in 0..rng.between(min_cuts, 2) { _ = cut_off_for_good(edit scenario, edit rng) }
+  scenario
+}
+
 pub fn random_positions(edit rng: random.Rng, log_size: Size) -> Set<Size> {
   Set.of(List.filled_by(rng.between(1, 2 * log_size), _ => Size(rng.between(1, log_size))))
 }

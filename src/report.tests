@@ -1,6 +1,6 @@
 import random
 import ./memory { Flip }
-import ./model { cut_off_for_good, random_positions, random_scenario }
+import ./model { random_positions, random_scenario, scenario_with_cuts }
 import ./network { Conditions, Outage }
 import ./replica { Replica }
 import ./simulation { Scenario }
@@ -193,8 +193,7 @@ fn expect_true_of_outvoted(lines: Str, replicas: [Replica], number: Size) {
 test "whoever is cut off, the report is true of all three replicas" (seed: Int) {
   var rng = random.new(seed)
   for _ in 0..20 {
-    var scenario = random_scenario(edit rng)
-    for _ in 0..rng.between(1, 2) { _ = cut_off_for_good(edit scenario, edit rng) }
+    scenario = scenario_with_cuts(edit rng, min_cuts: 1)
     replicas = simulation.run(scenario).replicas
     for number, finding in findings.collect(replicas) {
       lines = checkpoint_lines(finding, scenario.log, is_wrong: false)
@@ -244,8 +243,7 @@ fn shortened(text: Str) -> Text {
 test "a brief report only leaves lines out" (seed: Int) {
   var rng = random.new(seed)
   for _ in 0..10 {
-    var scenario = random_scenario(edit rng)
-    for _ in 0..rng.below(3) { _ = cut_off_for_good(edit scenario, edit rng) }
+    scenario = scenario_with_cuts(edit rng)
     run = simulation.run(scenario)
     (full, brief) = (of(run, scenario.log), of(run, scenario.log, is_brief: true))
     expect brief.text == shortened(full.text) and brief.outcome == full.outcome
@@ -278,8 +276,7 @@ test "asking changes no other line but the warning, and a checkpoint's command g
 ) {
   var rng = random.new(seed)
   for _ in 0..10 {
-    var scenario = random_scenario(edit rng)
-    for _ in 0..rng.below(3) { _ = cut_off_for_good(edit scenario, edit rng) }
+    var scenario = scenario_with_cuts(edit rng)
     scenario.asked = random_positions(edit rng, scenario.log.size)
     expect_only_plans_added(scenario)
   }
@@ -328,8 +325,7 @@ fn differences_seen(scenario: Scenario, replicas: [Replica], position: Size) -> 
 test "whoever is cut off, each difference that's seen after an asked command is shown" (seed: Int) {
   var rng = random.new(seed)
   for _ in 0..10 {
-    var scenario = random_scenario(edit rng)
-    for _ in 0..rng.below(3) { _ = cut_off_for_good(edit scenario, edit rng) }
+    var scenario = scenario_with_cuts(edit rng)
     scenario.asked = random_positions(edit rng, scenario.log.size)
     run = simulation.run(scenario)
     text = of(run, scenario.log, is_brief: rng.chance(0.5)).text
@@ -357,8 +353,7 @@ fn last_vote_position(voter: Replica) -> Size {
 test "whoever is cut off, a stall ends by saying who stopped short of it, and where" (seed: Int) {
   var rng = random.new(seed)
   for _ in 0..20 {
-    var scenario = random_scenario(edit rng)
-    for _ in 0..rng.between(1, 2) { _ = cut_off_for_good(edit scenario, edit rng) }
+    scenario = scenario_with_cuts(edit rng, min_cuts: 1)
     run = simulation.run(scenario)
     text = of(run, scenario.log, is_brief: rng.chance(0.5)).text
     var expected = List<Text>()

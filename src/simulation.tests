@@ -1,4 +1,4 @@
-import ./model { cut_off_for_good, random_scenario }
+import ./model { scenario_with_cuts }
 import ./network { Outage }
 import ./planner { State }
 
@@ -62,11 +62,7 @@ fn expect_same_with_audit(scenario: Scenario) {
 
 test "whoever is cut off, the audit changes no replica's votes or plans" (seed: Int) {
   var rng = random.new(seed)
-  for _ in 0..10 {
-    var scenario = random_scenario(edit rng)
-    for _ in 0..rng.below(3) { _ = cut_off_for_good(edit scenario, edit rng) }
-    expect_same_with_audit(scenario)
-  }
+  for _ in 0..10 { expect_same_with_audit(scenario_with_cuts(edit rng)) }
 }
 
 test "no vote waits while the audit's long histories are repeated" {

@@ -3,10 +3,13 @@
 # however many outages there are.
 set -eu
 
-awk 'BEGIN {
-  print "mass 1000000\nload 900000000\nengine 3000000"
-  for (n = 4; n <= 1000000; n++) print (n % 2 ? "burn 1" : "coast 60")
-}' > long
+awk -f "$(dirname "$0")/long_log.awk" > long
+
+# Checks that a run with these options soon gives the report that's in the file expected.
+expect_report() {
+  timeout 60 "$PROGRAM" long "$@" > out || { printf 'exit code %s: %.200s\n' $? "$*"; exit 1; }
+  diff expected out
+}
 
 # Checks that a run with the options $1 soon gives the same brief report on each of the bad networks
 # that follow as on a perfect one.
@@ -14,11 +17,7 @@ expect_quick() {
   options=$1
   shift
   "$PROGRAM" long --brief $options > expected
-  for faults in "$@"; do
-    timeout 60 "$PROGRAM" long --brief $options $faults > out ||
-      { printf 'exit code %s: %.200s\n' $? "$options $faults"; exit 1; }
-    diff expected out
-  done
+  for faults in "$@"; do expect_report --brief $options $faults; done
 }
 
 mismatch='--interval 1000000 --flip B:7:fuel:3'
@@ -29,18 +28,25 @@ expect_quick "$mismatch --audit" '--loss 99'
 # Here a frame is large because it holds many histories.
 expect_quick '--interval 30000 --audit' '--loss 99' "$mixed"
 
-# Prints 10,000 outages in no order. One starts every 100 ticks and lasts for $1, and they take
-# turns among the replicas in $2.
+# Prints outages over a million ticks. One starts every $1 ticks and lasts for $2, and they take
+# turns among the replicas in $3. They're in no order, unless $4 is "sorted".
 outages() {
-  awk -v ticks="$1" -v replicas="$2" 'BEGIN {
-    for (n = 0; n < 10000; n++) {
-      turn = n * 7919 % 10000
+  awk -v period="$1" -v ticks="$2" -v replicas="$3" -v order="${4-}" 'BEGIN {
+    count = 1000000 / period
+    for (n = 0; n < count; n++) {
+      turn = order == "sorted" ? n : n * 7919 % count
       replica = substr(replicas, turn % length(replicas) + 1, 1)
-      printf "--outage %s:%d-%d ", replica, turn * 100, turn * 100 + ticks
+      printf "--outage %s:%d-%d ", replica, turn * period, turn * period + ticks
     }
   }'
 }
 
 # They touch, leave gaps, or join up only across the two ends of a link. With the audit they overlap.
-expect_quick '' "$(outages 100 C)" "$(outages 99 C)" "$(outages 100 AC)"
-expect_quick --audit "$(outages 250 ABC)"
+expect_quick '' "$(outages 100 100 C)" "$(outages 100 99 C)" "$(outages 100 100 AC)"
+expect_quick --audit "$(outages 100 250 ABC)"
+
+# Those that touch give the full report of one outage that covers the same ticks.
+for audit in '' --audit; do
+  "$PROGRAM" long $audit --outage C:0-1000000 > expected
+  expect_report $audit $(outages 1000 1000 C sorted)
+done

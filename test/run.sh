@@ -26,10 +26,7 @@ expect_exit 1 "$PROGRAM" log --flip A:2:fuel:0 --flip B:3:fuel:1
 expect_text out 'HALTED'
 
 # A million commands over a bad network, first as one long history and then in many short ones.
-awk 'BEGIN {
-  print "mass 1000000\nload 900000000\nengine 3000000"
-  for (n = 4; n <= 1000000; n++) print (n % 2 ? "burn 1" : "coast 60")
-}' > long
+awk -f "$(dirname "$0")/long_log.awk" > long
 faults='--flip B:777777:fuel:3 --loss 30 --duplication 10 --damage 10 --delay 20'
 
 expect_exit 0 "$PROGRAM" long $faults --interval 1000000
@@ -83,15 +80,6 @@ grep '^Plan after' out | diff plans -
 # With C cut off, votes that enclose half of those states are repeated every few ticks.
 expect_exit 0 timeout 60 "$PROGRAM" long --brief $asked --interval 500000 --outage C:0
 grep '^Plan after' out | diff plans -
-
-# A thousand outages that touch give the report of one that covers the same ticks, and as quickly.
-touching=$(awk 'BEGIN { for (t = 0; t < 1000000; t += 1000) print "--outage C:" t "-" t + 1000 }')
-for audit in '' --audit; do
-  expect_exit 0 "$PROGRAM" long $audit --outage C:0-1000000
-  mv out expected
-  expect_exit 0 timeout 60 "$PROGRAM" long $audit $touching
-  cmp expected out
-done
 
 expect_exit 2 "$PROGRAM" missing
 expect_text err 'no such file or folder'

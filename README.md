@@ -40,7 +40,7 @@ A plan counts as released once any replica has released it, so the others may ne
 | 3 | Two replicas reached the same wrong state, so a wrong plan was released. The report marks each one |
 | 4 | Every plan was released and is right, but the audit calls a replica failing |
 
-## The plan after a chosen command
+## Asking for the plan after a command
 `--plan-at COMMAND` releases the plan after that command too, and can be repeated. It moves no checkpoint, and changes none of their lines.
 
     tmp/main examples/transfer.txt --brief --plan-at 5 --plan-at 9
@@ -101,7 +101,7 @@ A burn's fuel comes from a whole-number approximation of the rocket equation tha
 - Two machines with the same error make the healthy one slip.
 
 ## The code
-The rules that a replica follows are in src/replica.stet, which has no clock or network, with the vote in ballot.stet, the search in history.stet, and the plans that are asked for in requests.stet. link.stet checksums and repeats messages, and frame.stet lets the repeats share their bytes. simulation.stet runs three replicas over network.stet and memory.stet, which inject the faults. findings.stet collects what the replicas concluded, and tally.stet adds up the audit. The proofs about all three replicas together are in src/proofs/agreement.stet, and the tests' model of a whole run is src/model.tests.
+The rules that a replica follows are in src/replica.stet, which has no clock or network, with the vote in ballot.stet, the search in history.stet, and the plans that are asked for in asked_states.stet. link.stet checksums and repeats messages, and frame.stet lets the repeats share their bytes. simulation.stet runs three replicas over network.stet and memory.stet, which inject the faults. findings.stet collects what the replicas concluded, and tally.stet adds up the audit. The proofs about all three replicas together are in src/proofs/agreement.stet, and the tests' model of a whole run is src/model.tests.
 
 ## What's proved
 An *interval* is the commands from one checkpoint to the next. A replica's *history* is its state after each of them, and its *vote* is the last of those states. A *plan* is a checkpoint's, except in the list for `--plan-at`.

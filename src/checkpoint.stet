@@ -1,12 +1,12 @@
 // What one replica knows about a checkpoint, and the diagnosis that it draws from that.
+import ./asked_states { AskedStates }
 import ./ballot { Ballot, ReplicaId }
 import ./history { Difference, Histories }
 import ./planner { State }
-import ./requests { Requests }
 
 pub data Checkpoint {
   histories: Histories,
-  requests: Requests,
+  asked: AskedStates,
   ballot: Ballot = Ballot.new(),
   // Whether histories are compared here even if the votes match.
   is_auditing: Bool = false,
@@ -20,7 +20,7 @@ pub fn Checkpoint.position(self) -> Size { @histories.end }
 
 // Only a replica's first vote counts, with the states that it enclosed.
 pub fn Checkpoint.cast(edit self, voter: ReplicaId, vote: State, take enclosed: List<State>) {
-  if @ballot.vote(voter) is none { @requests.set_enclosure(voter, enclosed) }
+  if @ballot.vote(voter) is none { @asked.set_enclosure(voter, enclosed) }
   @ballot.cast(voter, vote)
 }
 

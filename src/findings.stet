@@ -143,28 +143,28 @@ pub data AskedPlan {
 
 // Returns them in rising order, including those after a halt or a stall.
 pub fn asked_plans(replicas: [Replica]) -> List<AskedPlan> {
-  claim result.map(answer => answer.position)
-    == replicas[0].checkpoints.flat_map(checkpoint => checkpoint.requests.positions())
-  claim every answer in result {
+  claim result.map(asked => asked.position)
+    == replicas[0].checkpoints.flat_map(checkpoint => checkpoint.asked.positions())
+  claim every asked in result {
     any number, checkpoint in replicas[0].checkpoints {
-      any index, position in checkpoint.requests.positions() {
-        answer.position == position
-          and answer.sums_up(replicas, number, index)
-          and is_fullest_mismatch(answer.mismatch, replicas, number, index)
+      any index, position in checkpoint.asked.positions() {
+        asked.position == position
+          and asked.sums_up(replicas, number, index)
+          and is_fullest_mismatch(asked.mismatch, replicas, number, index)
       }
     }
   }
 
-  var asked = List<AskedPlan>()
+  var found = List<AskedPlan>()
   for number, checkpoint in replicas[0].checkpoints {
-    for index, position in checkpoint.requests.positions() {
+    for index, position in checkpoint.asked.positions() {
       plans = replicas.filter_map(each_replica => each_replica.asked_plan(number, index))
       mismatch = mismatch_at(replicas, number, index)
-      asked.push(AskedPlan { position, plan: plans.first(), mismatch })
+      found.push(AskedPlan { position, plan: plans.first(), mismatch })
     }
   }
 
-  asked
+  found
 }
 
 // Of the replicas that hold differing states, this takes the first that holds the most.
@@ -172,7 +172,7 @@ fn mismatch_at(replicas: [Replica], number: Size, index: Size) -> Ballot? {
   claim is_fullest_mismatch(result, replicas, number, index)
 
   if replicas.all(each_replica => each_replica.released.size <= number) { return none }
-  ballots = replicas.map(each_replica => each_replica.checkpoints[number].requests.ballot(index))
+  ballots = replicas.map(each_replica => each_replica.checkpoints[number].asked.ballot(index))
   ballots.filter(ballot => ballot.has_mismatch()).max_by(ballot => ballot.vote_count())
 }
 
@@ -189,11 +189,11 @@ pub fn wrong_plans(findings: [Finding], log: [Command]) -> List<Size> {
 }
 
 // The same for the plans that were asked for.
-pub fn wrong_asked_plans(asked: [AskedPlan], log: [Command]) -> List<Size> {
+pub fn wrong_asked_plans(found: [AskedPlan], log: [Command]) -> List<Size> {
   var wrong = List<Size>(), right = FaultFreeRun {}
-  for answer in asked {
-    plan = answer.plan else continue
-    if plan != right.advance_to(answer.position, log) { wrong.push(answer.position) }
+  for asked in found {
+    plan = asked.plan else continue
+    if plan != right.advance_to(asked.position, log) { wrong.push(asked.position) }
   }
 
   wrong
@@ -230,13 +230,12 @@ spec fn is_fullest_mismatch(
   opaque
   if every other in replicas { other.released.size <= number } { return mismatch is none }
   (mismatch is none or any holder in replicas {
-    holder.checkpoints.get(number)?.requests.ballot(index) is some(held)
+    holder.checkpoints.get(number)?.asked.ballot(index) is some(held)
       and held.has_mismatch()
       and mismatch == held
   })
     and every other in replicas {
-      if other.checkpoints.get(number)?.requests.ballot(index) is some(held)
-          and held.has_mismatch() {
+      if other.checkpoints.get(number)?.asked.ballot(index) is some(held) and held.has_mismatch() {
         mismatch is some(shown) and held.vote_count() <= shown.vote_count()
       }
     }
@@ -295,7 +294,7 @@ spec fn Finding.has_best_diagnosis(self, replicas: [Replica], number: Int) -> Bo
       or any searcher in replicas { searcher.checkpoints.get(number)?.diagnose() == @diagnosis })
     and every other in replicas {
       if other.checkpoints.get(number)?.diagnose() is some(rival) {
-        @diagnosis is some(chosen) and not is_better(rival.earliest, chosen.earliest)
+        @diagnosis is some(shown) and not is_better(rival.earliest, shown.earliest)
       }
     }
 }

@@ -52,28 +52,28 @@ fn in_model_terms(finding: Finding) -> Conclusion {
   }
 }
 
-data Answer { position: Int, plan: Row?, is_wrong: Bool }
+data AskedConclusion { position: Int, plan: Row?, is_wrong: Bool }
 
 // Checks the plans that were asked for, and returns them. `hearings` gives, for each replica that
 // released a round's plan, whose votes it had.
-fn expect_answers(
+fn expect_asked_plans(
   scenario: Scenario,
   replicas: [Replica],
   hearings: fn(Int) -> List<List<Int>>,
-) -> List<Answer> {
+) -> List<AskedConclusion> {
   rounds = model.rounds(scenario)
   expected = scenario.asked.keys().sorted().map(position => {
-    unreleased = Answer { position, plan: none, is_wrong: false }
+    unreleased = AskedConclusion { position, plan: none, is_wrong: false }
     number = rounds.find_where(round => position <= round.position) else return unreleased
     round = rounds[number]
     plans = hearings(number).filter_map(heard => round.plan_after(position, heard))
     plan = plans.first() else return unreleased
-    Answer { position, plan, is_wrong: plan != round.fault_free_at(position) }
+    AskedConclusion { position, plan, is_wrong: plan != round.fault_free_at(position) }
   })
 
   asked = asked_plans(replicas)
   wrong = wrong_asked_plans(asked, scenario.log)
-  expect expected == asked.map(found => Answer {
+  expect expected == asked.map(found => AskedConclusion {
     position: found.position,
     plan: found.plan.map(plan => row_of(plan)),
     is_wrong: wrong.has(found.position),
@@ -87,14 +87,14 @@ fn expect_answers(
 fn outcome_after(
   passed: [Round],
   audited: [Round],
-  answers: [Answer],
+  asked: [AskedConclusion],
   scenario: Scenario,
   has_seen_split: Bool,
 ) -> Outcome {
   if passed.any(round => round.plan() != round.fault_free) { return :wrong_plan }
-  if answers.any(answer => answer.is_wrong) { return :wrong_plan }
+  if asked.any(conclusion => conclusion.is_wrong) { return :wrong_plan }
   if passed.last()?.position == scenario.log.size {
-    if answers.any(answer => answer.plan is none) { return :plan_withheld }
+    if asked.any(conclusion => conclusion.plan is none) { return :plan_withheld }
     is_failing = ReplicaId.all.any(id => not model.looking_stuck(audited, id).is_empty())
     return if is_failing { :failing_replica } else { :all_released }
   }
@@ -114,7 +114,7 @@ test "once the network recovers, every replica has reached the model's conclusio
     expect findings.all(finding => finding.is_restored == (finding.ballot.outvoted() is not none))
     for each_replica in run.replicas {
       expect collect([each_replica]).map(in_model_terms) == expected
-      _ = expect_answers(scenario, [each_replica], _ => [[0, 1, 2]])
+      _ = expect_asked_plans(scenario, [each_replica], _ => [[0, 1, 2]])
     }
 
     passed = rounds.filter(round => round.plan() is not none)
@@ -123,7 +123,7 @@ test "once the network recovers, every replica has reached the model's conclusio
     expect report.of(run, scenario.log).outcome == outcome_after(
       passed,
       passed.filter(round => round.is_auditing),
-      expect_answers(scenario, run.replicas, _ => [[0, 1, 2]]),
+      expect_asked_plans(scenario, run.replicas, _ => [[0, 1, 2]]),
       scenario,
       has_seen_split: true,
     )
@@ -234,7 +234,7 @@ fn expect_sound_run(scenario: Scenario, run: simulation.Run) -> Outcome {
     expect found.blame == if searched.size == 3 and has_votes { expected.blame } else { none }
   }
 
-  answers = expect_answers(scenario, run.replicas, number => {
+  asked = expect_asked_plans(scenario, run.replicas, number => {
     run.replicas.filter(hearer => number < hearer.released.size).map(hearer => {
       [0, 1, 2].filter(
         who => hearer.checkpoints[number].ballot.vote(ReplicaId.all[who]) is not none
@@ -244,7 +244,7 @@ fn expect_sound_run(scenario: Scenario, run: simulation.Run) -> Outcome {
 
   has_seen_split = run.replicas.any(each_replica => each_replica.status() == :halted)
   outcome = report.of(run, scenario.log).outcome
-  expect outcome == outcome_after(rounds[..released], audited, answers, scenario, has_seen_split)
+  expect outcome == outcome_after(rounds[..released], audited, asked, scenario, has_seen_split)
   outcome
 }
 

@@ -13,11 +13,11 @@
 //
 // A vote encloses the voter's states after the commands whose plans were asked for. Such a plan is
 // released with its checkpoint's, or as soon after as two of those states match.
+import ./asked_states { AskedStates }
 import ./ballot { ReplicaId }
 import ./checkpoint { Checkpoint }
 import ./history { Histories }
 import ./planner { Command, State }
-import ./requests { Requests }
 
 part proofs/agreement
 
@@ -82,22 +82,18 @@ pub type Replica {
 
   // A plan that's asked for belongs to the interval that its command is in.
   claim every checkpoint in @checkpoints {
-    are_within(
-      checkpoint.requests.positions(),
-      checkpoint.histories.start,
-      checkpoint.histories.end,
-    )
+    are_within(checkpoint.asked.positions(), checkpoint.histories.start, checkpoint.histories.end)
   }
 
   // Only a vote encloses states, and its own are those in its history.
   claim every checkpoint in @checkpoints {
     (every voter: ReplicaId {
-      if checkpoint.ballot.vote(voter) is none { checkpoint.requests.enclosure(voter).is_empty() }
+      if checkpoint.ballot.vote(voter) is none { checkpoint.asked.enclosure(voter).is_empty() }
     })
       and if checkpoint.histories.get(@id) is some(states) {
         are_states_at(
-          checkpoint.requests.enclosure(@id),
-          checkpoint.requests.positions(),
+          checkpoint.asked.enclosure(@id),
+          checkpoint.asked.positions(),
           states,
           checkpoint.histories.start,
         )
@@ -160,8 +156,8 @@ pub fn Replica.new(
   }
 
   claim every checkpoint in result.checkpoints {
-    checkpoint.requests.positions()
-      == requests.between(asked, checkpoint.histories.start, checkpoint.histories.end)
+    checkpoint.asked.positions()
+      == asked_states.between(asked, checkpoint.histories.start, checkpoint.histories.end)
   }
 
   var checkpoints = List<Checkpoint>()
@@ -169,7 +165,7 @@ pub fn Replica.new(
     end = start + min(interval, log.size - start)
     checkpoints.push(Checkpoint {
       histories: Histories.new(start, end),
-      requests: Requests.new(asked, start, end),
+      asked: AskedStates.new(asked, start, end),
       is_auditing,
     })
   }
@@ -249,7 +245,7 @@ pub fn Replica.step(edit self, memory: fn(Size, State) -> State) -> List<Message
 
   vote = @state
   start = @checkpoints[number].histories.start
-  enclosed = @checkpoints[number].requests.positions().map(asked => @trail[asked - start - 1])
+  enclosed = @checkpoints[number].asked.positions().map(asked => @trail[asked - start - 1])
   @checkpoints[number].histories.add(@id, replace(edit @trail, []))
   @checkpoints[number].cast(@id, vote, enclosed)
   @release_if_agreed()
@@ -295,8 +291,8 @@ pub fn Replica.receive(edit self, sender: ReplicaId, take message: Message) -> L
   claim every number, checkpoint in old @checkpoints {
     every voter: ReplicaId {
       if @checkpoints[number].ballot.vote(voter) != checkpoint.ballot.vote(voter) {
-        @checkpoints[number].requests.enclosure(voter) == (old message).enclosed
-          or checkpoint.requests.positions().is_empty()
+        @checkpoints[number].asked.enclosure(voter) == (old message).enclosed
+          or checkpoint.asked.positions().is_empty()
       }
     }
   }
@@ -377,7 +373,7 @@ fn Replica.pass_on_votes_if_needed(edit self, number: Size) -> List<Message> {
   (one, other) = @id.peers()
   [one, other].map(voter => {
     state = ballot.vote(voter) else panic("all three have voted")
-    enclosed = checkpoint.requests.enclosure(voter)
+    enclosed = checkpoint.asked.enclosure(voter)
     Message { checkpoint: number, content: :passed_on_vote(voter, state), enclosed }
   })
 }
@@ -407,14 +403,14 @@ fn Replica.release_if_agreed(edit self) {
   @state = plan  // This restores an outvoted replica, and changes nothing on the other two.
 }
 
-// The plan after the command at `requests.positions()[index]` of a checkpoint, once it's released.
+// The plan after the command at `asked.positions()[index]` of a checkpoint, once it's released.
 pub fn Replica.asked_plan(self, number: Size, index: Size) -> State? {
   claim every plan: State {
     (result == plan)
-      == (number < @released.size and @checkpoints[number].requests.support(index, plan) >= 2)
+      == (number < @released.size and @checkpoints[number].asked.support(index, plan) >= 2)
   }
 
-  if number < @released.size { @checkpoints[number].requests.agreed_state(index) } else { none }
+  if number < @released.size { @checkpoints[number].asked.agreed_state(index) } else { none }
 }
 
 pub fn Replica.was_restored_at(self, number: Size) -> Bool {
@@ -443,7 +439,7 @@ pub spec fn Replica.has_schedule_of(self, other: Replica) -> Bool {
     and @checkpoints.size == other.checkpoints.size
     and every number, checkpoint in @checkpoints {
       checkpoint.histories.end == other.checkpoints[number].histories.end
-        and checkpoint.requests.positions() == other.checkpoints[number].requests.positions()
+        and checkpoint.asked.positions() == other.checkpoints[number].asked.positions()
     }
 }
 
@@ -463,7 +459,7 @@ pub spec fn Replica.keeps_enclosures_of(self, before: Replica) -> Bool {
     every voter: ReplicaId {
       if checkpoint.ballot.vote(voter) is not none {
         @checkpoints.get(number) is some(now)
-          and now.requests.enclosure(voter) == checkpoint.requests.enclosure(voter)
+          and now.asked.enclosure(voter) == checkpoint.asked.enclosure(voter)
       }
     }
   }
@@ -502,12 +498,12 @@ pub spec fn Message.history(self) -> List<State>? {
 pub spec fn Replica.stands_by(self, message: Message) -> Bool {
   checkpoint = @checkpoints.get(message.checkpoint) else return false
   match message.content {
-    :vote(state) => checkpoint.ballot.vote(@id) == state
-      and checkpoint.requests.enclosure(@id) == message.enclosed
+    :vote(state) =>
+      checkpoint.ballot.vote(@id) == state and checkpoint.asked.enclosure(@id) == message.enclosed
     :history(states) | :audit_history(states) => checkpoint.histories.get(@id) == states
     :passed_on_vote(voter, state) => voter != @id
       and checkpoint.ballot.vote(voter) == state
-      and checkpoint.requests.enclosure(voter) == message.enclosed
+      and checkpoint.asked.enclosure(voter) == message.enclosed
   }
 }
 

@@ -263,8 +263,7 @@ fn asked_fuel(replica: Replica) -> List<Int?> {
 test "each command that's asked for belongs to the interval that it's in" {
   log = Frozen.of(List.filled(7, Command { action: :load, amount: 10 }))
   made = Replica.new(:a, log, 2, asked: Set.of([7, 2, 3, 1]))
-  expect made.checkpoints.map(checkpoint => checkpoint.requests.positions())
-    == [[1, 2], [3], [], [7]]
+  expect made.checkpoints.map(checkpoint => checkpoint.asked.positions()) == [[1, 2], [3], [], [7]]
 }
 
 test "a plan that's asked for is released with its checkpoint's" {

@@ -18,8 +18,8 @@ const wrong_plan_line = "  WARNING: this plan is wrong\n"
 
 pub fn of(run: Run, log: [Command], is_brief: Bool = false) -> Report {
   found = findings.collect(run.replicas)
-  asked = findings.asked_plans(run.replicas)
-  wrong = Set.of(findings.wrong_plans(found, log) + findings.wrong_asked_plans(asked, log))
+  asked_plans = findings.asked_plans(run.replicas)
+  wrong = Set.of(findings.wrong_plans(found, log) + findings.wrong_asked_plans(asked_plans, log))
   var text = ""
   if not is_brief { text.add(injection_lines(run)) }
   for finding in found {
@@ -35,8 +35,8 @@ pub fn of(run: Run, log: [Command], is_brief: Bool = false) -> Report {
     }
   }
 
-  for answer in asked {
-    text.add(asked_plan_lines(answer, is_wrong: wrong.has(answer.position)))
+  for asked in asked_plans {
+    text.add(asked_plan_lines(asked, is_wrong: wrong.has(asked.position)))
   }
 
   if not is_brief { text.add("\n{network_line(run)}") }
@@ -59,7 +59,10 @@ pub fn of(run: Run, log: [Command], is_brief: Bool = false) -> Report {
   }
 
   if released == total {
-    if asked.any(answer => answer.plan is none) { return Report { text, outcome: :plan_withheld } }
+    if asked_plans.any(asked => asked.plan is none) {
+      return Report { text, outcome: :plan_withheld }
+    }
+
     return Report { text, outcome: if is_any_failing { :failing_replica } else { :all_released } }
   }
 
@@ -110,11 +113,11 @@ fn waiting_line(straggler: Straggler) -> Text {
   "  {straggler.replica.label} is still waiting at command {straggler.position}\n"
 }
 
-fn asked_plan_lines(answer: AskedPlan, is_wrong: Bool) -> Text {
-  plan = answer.plan.map(state => fields(state)) else "not released"
-  var text = "Plan after command {answer.position}: {plan}\n"
+fn asked_plan_lines(asked: AskedPlan, is_wrong: Bool) -> Text {
+  plan = asked.plan.map(state => fields(state)) else "not released"
+  var text = "Plan after command {asked.position}: {plan}\n"
   if is_wrong { text.add(wrong_plan_line) }
-  if answer.mismatch is some(ballot) { text.add(mismatch_lines(ballot)) }
+  if asked.mismatch is some(ballot) { text.add(mismatch_lines(ballot)) }
   text
 }
 

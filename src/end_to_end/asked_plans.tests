@@ -5,10 +5,10 @@ import ../main {
 }
 
 // Checks the exit code, and the lines about the plans that were asked for.
-fn expect_asked(options: Str, exit_code: u8, answers: [Str]) {
+fn expect_asked(options: Str, exit_code: u8, lines: [Str]) {
   result = run_command("log {options}")
   expect result.exit_code == exit_code and result.stdout.contains("3 of 3 plans released")
-  expect result.stdout.lines().filter(line => line.starts_with("Plan after")) == answers
+  expect result.stdout.lines().filter(line => line.starts_with("Plan after")) == lines
 }
 
 test "each command that's asked for gets one line, in rising order" with scenarios {

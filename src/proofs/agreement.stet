@@ -28,7 +28,7 @@ spec fn Replica.has_heard_truly(self, peer: Replica) -> Bool {
     peer.checkpoints.get(number) is some(own)
       and (heard.ballot.vote(peer.id) is none
         or (heard.ballot.vote(peer.id) == own.ballot.vote(peer.id)
-          and heard.requests.enclosure(peer.id) == own.requests.enclosure(peer.id)))
+          and heard.asked.enclosure(peer.id) == own.asked.enclosure(peer.id)))
       and (not heard.histories.has(peer.id)
         or heard.histories.get(peer.id) == own.histories.get(peer.id))
   }
@@ -275,7 +275,7 @@ pub proof fn two_replicas_computed_each_asked_plan(
 ) {
   require trio.is_consistent(), trio.at(id).is_asked_for(number, index)
 
-  spec position = trio.at(id).checkpoints[number].requests.positions()[index]
+  spec position = trio.at(id).checkpoints[number].asked.positions()[index]
   claim if trio.at(id).asked_plan(number, index) is some(plan) {
     Int(trio.a.state_at(number, position) == plan)
         + Int(trio.b.state_at(number, position) == plan)
@@ -302,7 +302,7 @@ pub proof fn one_bad_machine_spoils_no_asked_plan(
     is_fault_free_run(right, trio.a.log)
   require trio.at(id).is_asked_for(number, index)
 
-  spec position = trio.at(id).checkpoints[number].requests.positions()[index]
+  spec position = trio.at(id).checkpoints[number].asked.positions()[index]
   claim if trio.at(id).asked_plan(number, index) is some(plan) { right.get(position) == plan }
 
   same_schedule(trio, id, number)
@@ -329,7 +329,7 @@ pub proof fn an_asked_plan_waits_for_no_third(
   require number < trio.at(id).released.size, one != other
 
   spec heard = trio.at(id).checkpoints[number]
-  spec position = heard.requests.positions()[index]
+  spec position = heard.asked.positions()[index]
 
   require heard.ballot.vote(one) is not none, heard.ballot.vote(other) is not none
   require trio.at(one).state_at(number, position) == trio.at(other).state_at(number, position)
@@ -352,7 +352,7 @@ pub proof fn a_checkpoints_command_gets_its_plan(
 
   spec heard = trio.at(id).checkpoints[number]
 
-  require heard.requests.positions()[index] == heard.position()
+  require heard.asked.positions()[index] == heard.position()
 
   claim trio.at(id).asked_plan(number, index) == trio.at(id).released.get(number)
 
@@ -371,7 +371,7 @@ pub proof fn a_withheld_plan_has_a_difference(
 ) {
   require trio.is_consistent(), trio.at(id).is_asked_for(number, index)
 
-  spec heard = trio.at(id).checkpoints[number].requests
+  spec heard = trio.at(id).checkpoints[number].asked
   claim if number < trio.at(id).released.size and trio.at(id).asked_plan(number, index) is none {
     heard.ballot(index).has_mismatch()
   }
@@ -388,7 +388,7 @@ pub proof fn a_withheld_plan_has_a_difference(
 }
 
 spec fn Replica.is_asked_for(self, number: Int, index: Int) -> Bool {
-  @checkpoints.get(number) is some(checkpoint) and 0 <= index < checkpoint.requests.positions().size
+  @checkpoints.get(number) is some(checkpoint) and 0 <= index < checkpoint.asked.positions().size
 }
 
 // The state that it computed at a position in a checkpoint's interval, if it has got that far.
@@ -406,8 +406,8 @@ proof fn enclosed_is_computed(
   require trio.is_consistent(), trio.at(hearer).is_asked_for(number, index)
 
   spec heard = trio.at(hearer).checkpoints[number]
-  spec position = heard.requests.positions()[index]
-  spec enclosed = heard.requests.enclosure(peer).get(index)
+  spec position = heard.asked.positions()[index]
+  spec enclosed = heard.asked.enclosure(peer).get(index)
   claim (enclosed is none) == (heard.ballot.vote(peer) is none)
   claim enclosed is none or enclosed == trio.at(peer).state_at(number, position)
   claim if position == heard.position() { enclosed == heard.ballot.vote(peer) }

@@ -1,20 +1,20 @@
-// The commands of one interval whose plans were asked for, and the states that a replica has heard
-// for them.
+// An interval's asked commands, which are those that `--plan-at` names, and the states that a
+// replica has heard for them.
 import ./ballot { Ballot, ReplicaId }
 import ./planner { State }
 
 // Most intervals have none, and there can be a million intervals, so those take just a word.
-pub type Requests { asked: Box<Asked>? }
-  claim if @asked is some(asked) { not asked.positions.is_empty() }
+pub type AskedStates { contents: Box<Contents>? }
+  claim if @contents is some(contents) { not contents.positions.is_empty() }
 
-data Asked {
+data Contents {
   positions: List<Size>,
   // What each replica's vote enclosed, which is its state at each of those positions.
   enclosures: [List<State>; 3] = [[], [], []],
 }
 
 // The positions in `asked` that are after `start`, up to and including `end`.
-pub fn Requests.new(asked: Set<Size>, start: Size, end: Size) -> Requests {
+pub fn AskedStates.new(asked: Set<Size>, start: Size, end: Size) -> AskedStates {
   claim result.positions() == between(asked, start, end)
   claim every voter: ReplicaId { result.enclosure(voter).is_empty() }
 
@@ -25,19 +25,19 @@ pub fn Requests.new(asked: Set<Size>, start: Size, end: Size) -> Requests {
     if asked.has(previous + 1) { positions.push(previous + 1) }
   }
 
-  Requests { asked: if positions.is_empty() { none } else { Box.of(Asked { positions }) } }
+  AskedStates { contents: if positions.is_empty() { none } else { Box.of(Contents { positions }) } }
 }
 
 // They're in rising order.
-pub fn Requests.positions(self) -> [Size] {
-  if @asked is some(asked) { asked.positions } else { [] }
+pub fn AskedStates.positions(self) -> [Size] {
+  if @contents is some(contents) { contents.positions } else { [] }
 }
 
-pub fn Requests.enclosure(self, voter: ReplicaId) -> [State] {
-  if @asked is some(asked) { asked.enclosures[Int(voter)] } else { [] }
+pub fn AskedStates.enclosure(self, voter: ReplicaId) -> [State] {
+  if @contents is some(contents) { contents.enclosures[Int(voter)] } else { [] }
 }
 
-pub fn Requests.set_enclosure(edit self, voter: ReplicaId, take states: List<State>) {
+pub fn AskedStates.set_enclosure(edit self, voter: ReplicaId, take states: List<State>) {
   claim @positions() == (old self).positions()
   claim every other: ReplicaId {
     @enclosure(other)
@@ -48,19 +48,19 @@ pub fn Requests.set_enclosure(edit self, voter: ReplicaId, take states: List<Sta
       }
   }
 
-  if edit @asked is some(asked) { asked.enclosures[Int(voter)] = states }
+  if edit @contents is some(contents) { contents.enclosures[Int(voter)] = states }
 }
 
 // The state that two replicas saved at `positions()[index]`. One replica's word isn't enough, even
 // if it matched at the checkpoint, since a later command may have overwritten its error.
-pub fn Requests.agreed_state(self, index: Size) -> State? {
+pub fn AskedStates.agreed_state(self, index: Size) -> State? {
   claim every plan: State { (result == plan) == (@support(index, plan) >= 2) }
 
   if @ballot(index).verdict() is :agreed(state) { state } else { none }
 }
 
 // The states that have been heard for `positions()[index]`.
-pub fn Requests.ballot(self, index: Size) -> Ballot {
+pub fn AskedStates.ballot(self, index: Size) -> Ballot {
   claim every voter: ReplicaId { result.vote(voter) == @enclosure(voter).get(index) }
 
   var ballot = Ballot.new()
@@ -86,7 +86,7 @@ pub spec fn between(asked: Set<Size>, start: Size, end: Size) -> [Size] {
 }
 
 // How many replicas' votes enclosed exactly this state for `positions()[index]`.
-pub spec fn Requests.support(self, index: Int, state: State) -> Int {
+pub spec fn AskedStates.support(self, index: Int, state: State) -> Int {
   Int(@enclosure(:a).get(index) == state)
     + Int(@enclosure(:b).get(index) == state)
     + Int(@enclosure(:c).get(index) == state)

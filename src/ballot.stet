@@ -1,4 +1,6 @@
-// The vote at one checkpoint, as one replica has heard it so far.
+// The vote on the state at one log position, as one replica has heard it so far. Each checkpoint
+// has one, and so does each asked command. Two matching votes settle either plan, but only a
+// checkpoint's ballot gets a replica blamed or halts a run.
 import ./planner { State }
 
 pub table ReplicaId | label: Str {

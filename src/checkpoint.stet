@@ -54,7 +54,7 @@ pub fn Checkpoint.diagnose(self) -> Diagnosis? {
   // The outvoted replica is blamed as soon as the histories show where it drifted.
   claim if result is some(found) {
     found.blame?.drifted
-      == if @ballot.outvoted() is some(id) { @histories.first_outvoted(id) } else { none }
+      == if @ballot.outvoted() is some(id) { @histories.first_odd_one_out(id) } else { none }
   }
 
   if not (@is_auditing or @ballot.has_mismatch()) { return none }
@@ -67,5 +67,5 @@ pub fn Checkpoint.diagnose(self) -> Diagnosis? {
 
 fn Checkpoint.blame(self) -> Blame? {
   replica = try @ballot.outvoted()
-  Blame { replica, drifted: try @histories.first_outvoted(replica) }
+  Blame { replica, drifted: try @histories.first_odd_one_out(replica) }
 }

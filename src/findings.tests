@@ -31,7 +31,7 @@ fn full_conclusion(round: Round) -> Conclusion {
     since: if earliest is not none { round.start } else { none },
     earliest,
     blame: round.outvoted()
-      .map(who => (who, round.first_outvoted(who) else panic("its vote differs"))),
+      .map(who => (who, round.first_odd_one_out(who) else panic("its vote differs"))),
     slips: if round.is_auditing and round.plan() is not none { round.slips() } else { none },
   }
 }

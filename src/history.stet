@@ -72,16 +72,18 @@ pub fn Histories.first_difference(self) -> Difference? {
 }
 
 // The first command and field for which the other two have one value and the suspect has another.
-// It goes by field, so that another replica's passing error elsewhere doesn't hide the place.
-pub fn Histories.first_outvoted(self, suspect: ReplicaId) -> Difference? {
-  claim (result is none) == @is_never_outvoted_before(suspect, @end + 1)
+// It goes by field, so that another replica's passing error elsewhere doesn't hide the place. The
+// suspect needn't have been outvoted, since a later command may have overwritten the difference.
+pub fn Histories.first_odd_one_out(self, suspect: ReplicaId) -> Difference? {
+  claim (result is none) == @is_never_odd_one_out_before(suspect, @end + 1)
   claim if result is some(found) {
-    @is_first_outvoted_at(suspect, found.position, found.field) and @has_values_of(found)
+    @is_first_odd_one_out_at(suspect, found.position, found.field) and @has_values_of(found)
   }
 
   for previous in @start..@end {
     position = previous + 1
-    field = Field.all.first_where(field => @is_outvoted_at(suspect, position, field)) else continue
+    field =
+      Field.all.first_where(field => @differs_alone_at(suspect, position, field)) else continue
     return Difference { position, field, values: @values(position, field) }
   }
 
@@ -99,24 +101,24 @@ pub fn Histories.slips(self) -> List<Slip> {
 }
 
 pub fn Histories.slip_of(self, replica: ReplicaId) -> Slip? {
-  claim (result is none) == @is_never_outvoted_before(replica, @end + 1)
+  claim (result is none) == @is_never_odd_one_out_before(replica, @end + 1)
   claim if result is some(slip) {
     slip.replica == replica
-      and @is_first_outvoted_at(replica, slip.position, slip.field)
+      and @is_first_odd_one_out_at(replica, slip.position, slip.field)
       and every owner: ReplicaId {
         @state(owner, slip.position)?.get(slip.field)
           == if owner == replica { slip.value } else { slip.others_value }
       }
   }
 
-  Difference { position, field, values } = try @first_outvoted(replica)
+  Difference { position, field, values } = try @first_odd_one_out(replica)
   (peer, _) = replica.peers()
   (some(value), some(others_value)) =
-    (values[Int(replica)], values[Int(peer)]) else panic("it takes three histories to outvote one")
+    (values[Int(replica)], values[Int(peer)]) else panic("an odd one out takes three histories")
   Slip { replica, position, field, value, others_value }
 }
 
-fn Histories.is_outvoted_at(self, suspect: ReplicaId, position: Int, field: Field) -> Bool {
+fn Histories.differs_alone_at(self, suspect: ReplicaId, position: Int, field: Field) -> Bool {
   claim result == @is_odd_one_out(suspect, position, field)
 
   (one, other) = suspect.peers()
@@ -189,20 +191,20 @@ spec fn Histories.is_odd_one_out(self, suspect: ReplicaId, position: Int, field:
   }
 }
 
-spec fn Histories.is_never_outvoted_before(self, suspect: ReplicaId, limit: Int) -> Bool {
+spec fn Histories.is_never_odd_one_out_before(self, suspect: ReplicaId, limit: Int) -> Bool {
   every position in @start + 1..limit {
     every field: Field { not @is_odd_one_out(suspect, position, field) }
   }
 }
 
-spec fn Histories.is_first_outvoted_at(
+spec fn Histories.is_first_odd_one_out_at(
   self,
   suspect: ReplicaId,
   position: Int,
   field: Field,
 ) -> Bool {
   @is_odd_one_out(suspect, position, field)
-    and @is_never_outvoted_before(suspect, position)
+    and @is_never_odd_one_out_before(suspect, position)
     and every earlier: Field {
       if Int(earlier) < Int(field) { not @is_odd_one_out(suspect, position, earlier) }
     }

@@ -29,9 +29,9 @@ test "a difference that was overwritten is still the earliest" {
 test "the earliest difference needn't be the outvoted replica's" {
   histories = histories_of([9, 2, 3, 4], [1, 2, 8, 8], healthy)
   expect histories.first_difference()?.position == 11
-  expect histories.first_outvoted(:b)
+  expect histories.first_odd_one_out(:b)
     == Difference { position: 13, field: :fuel, values: [3, 8, 3] }
-  expect histories.first_outvoted(:c) is none
+  expect histories.first_odd_one_out(:c) is none
 }
 
 test "another replica's error in another field doesn't hide where the suspect drifted" {
@@ -39,7 +39,8 @@ test "another replica's error in another field doesn't hide where the suspect dr
   histories.add(:a, [State { clock: 1 }, State {}])
   histories.add(:b, fuel_levels([1, 1]))
   histories.add(:c, fuel_levels([0, 0]))
-  expect histories.first_outvoted(:b) == Difference { position: 1, field: :fuel, values: [0, 1, 0] }
+  expect histories.first_odd_one_out(:b)
+    == Difference { position: 1, field: :fuel, values: [0, 1, 0] }
 }
 
 test "of several fields that differ, the first is named" {
@@ -50,12 +51,13 @@ test "of several fields that differ, the first is named" {
     == Difference { position: 1, field: :delta_v, values: [2, none, 0] }
 }
 
-test "of several fields in which the suspect is outvoted, the first is named" {
+test "of several fields in which the suspect is the odd one out, the first is named" {
   var histories = Histories.new(0, 1)
   histories.add(:a, [State { clock: 1 }])
   histories.add(:b, [State { fuel: 2, last_burn: 3 }])
   histories.add(:c, [State {}])
-  expect histories.first_outvoted(:b) == Difference { position: 1, field: :fuel, values: [0, 2, 0] }
+  expect histories.first_odd_one_out(:b)
+    == Difference { position: 1, field: :fuel, values: [0, 2, 0] }
 }
 
 test "a history of the wrong length, or a second one, is ignored" {

@@ -102,7 +102,7 @@ pub fn Round.earliest(self, compared: [Int]) -> Place? {
   })
 }
 
-pub fn Round.first_outvoted(self, who: Int) -> Place? {
+pub fn Round.first_odd_one_out(self, who: Int) -> Place? {
   @places([0, 1, 2]).first_where(place => odd_one_out(place.values) == who)
 }
 
@@ -110,7 +110,7 @@ pub fn Round.first_outvoted(self, who: Int) -> Place? {
 pub fn Round.slips(self) -> List<Slip> {
   var slips = List<Slip>()
   for who, replica in ReplicaId.all {
-    Place { position, field, values } = @first_outvoted(who) else continue
+    Place { position, field, values } = @first_odd_one_out(who) else continue
     known = values.filter_map(value => value)
     slips.push(Slip {
       replica,

@@ -42,7 +42,7 @@ pub fn of(run: Run, log: [Command], is_brief: Bool = false) -> Report {
   if not is_brief { text.add("\n{network_line(run)}") }
   total = run.replicas[0].checkpoints.size
   var is_any_failing = false
-  if run.has_audit {
+  if run.is_auditing {
     audited = found.count(finding => finding.slips is not none)
     text.add("Intervals audited: {audited.with_commas()} of {total.with_commas()}\n")
     tallies = run.replicas.map(subject => tally.of(subject, found))

@@ -27,7 +27,7 @@ pub data Run {
   strikes: List<Strike>,
   traffic: Traffic,
   ticks: Int,
-  has_audit: Bool,
+  is_auditing: Bool,
 }
 
 pub fn run(scenario: Scenario) -> Run {
@@ -68,7 +68,7 @@ pub fn run(scenario: Scenario) -> Run {
     strikes: memory.strikes,
     traffic: voting.network.traffic.plus(auditing.network.traffic),
     ticks: now,
-    has_audit: scenario.is_auditing,
+    is_auditing: scenario.is_auditing,
   }
 }
 

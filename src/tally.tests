@@ -52,7 +52,7 @@ fn expect_tallies(scenario: Scenario) -> List<Tally> {
 
   tallies = replicas.map(subject => of(subject, found))
   for who, counts in tallies {
-    expect counts.slipped == audited.count(round => round.first_outvoted(who) is not none)
+    expect counts.slipped == audited.count(round => round.first_odd_one_out(who) is not none)
     expect counts.outvoted == fully_voted.count(round => round.outvoted() == who)
     expect counts.failing_bits.map(
       guess => (guess.field, Int(guess.bit), Int(guess.value), Int(guess.since))

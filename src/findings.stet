@@ -19,6 +19,19 @@ pub data Finding {
   is_restored: Bool,
   // This is none unless the interval was audited.
   slips: List<Slip>? = none,
+  // At a stall, the replicas that never got this far.
+  stragglers: List<Straggler> = [],
+}
+
+// What became of a checkpoint's plan. It's halted if all three votes differ, and stalled if it
+// still lacks a vote.
+pub type Fate = released(State) | halted | stalled
+
+pub fn Finding.fate(self) -> Fate { fate_of(@plan, @ballot) }
+
+fn fate_of(plan: State?, ballot: Ballot) -> Fate {
+  if plan is some(state) { return :released(state) }
+  if ballot.verdict() == :split { :halted } else { :stalled }
 }
 
 pub fn Finding.slip_of(self, id: ReplicaId) -> Slip? {
@@ -52,17 +65,19 @@ fn finding_at(replicas: [Replica], number: Size) -> Finding {
     (number < each_replica.released.size, each_replica.checkpoints[number].ballot.vote_count())
   }) else panic("a run has three replicas")
 
+  plan = witness.released.get(number)
   ballot = witness.checkpoints[number].ballot
   ballots = replicas.map(each_replica => each_replica.checkpoints[number].ballot)
   diagnoses = replicas.filter_map(each_replica => each_replica.checkpoints[number].diagnose())
   Finding {
     position: witness.checkpoints[number].position(),
-    plan: witness.released.get(number),
+    plan,
     ballot,
     other_ballots: ballots.filter(other => compares_more(other, ballot)),
     diagnosis: best_of(diagnoses),
     is_restored: replicas.any(each_replica => each_replica.was_restored_at(number)),
     slips: if number < witness.released.size { slips_at(replicas, number) } else { none },
+    stragglers: if fate_of(plan, ballot) == :stalled { stragglers(replicas, number) } else { [] },
   }
 }
 

@@ -26,20 +26,12 @@ pub fn of(run: Run, log: [Command], is_brief: Bool = false) -> Report {
     text.add(checkpoint_lines(finding, log, is_wrong: wrong.has(finding.position), is_brief))
   }
 
-  // Only the last finding can lack a plan, so a stall's lines are the last so far.
-  released = found.count(finding => finding.plan is not none)
-  is_stalled = found.get(released) is some(last) and last.ballot.verdict() != :split
-  if is_stalled {
-    for straggler in findings.stragglers(run.replicas, released) {
-      text.add(waiting_line(straggler))
-    }
-  }
-
   for asked in asked_plans {
     text.add(asked_plan_lines(asked, is_wrong: wrong.has(asked.position)))
   }
 
   if not is_brief { text.add("\n{network_line(run)}") }
+  released = found.count(finding => finding.plan is not none)
   total = run.replicas[0].checkpoints.size
   var is_any_failing = false
   if run.is_auditing {
@@ -66,7 +58,7 @@ pub fn of(run: Run, log: [Command], is_brief: Bool = false) -> Report {
     return Report { text, outcome: if is_any_failing { :failing_replica } else { :all_released } }
   }
 
-  Report { text, outcome: if is_stalled { :stalled } else { :halted } }
+  Report { text, outcome: if found[released].fate() == :stalled { :stalled } else { :halted } }
 }
 
 fn injection_lines(run: Run) -> Text {
@@ -101,12 +93,24 @@ fn checkpoint_lines(
   is_brief: Bool = false,
 ) -> Text {
   remarks = remark_lines(finding, log, is_wrong)
+  lines = match finding.fate() {
+    // A vote that's missing or outvoted gets a remark, so all three match where a plan has none.
+    :released(_) if is_brief and remarks.is_empty() => return ""
+    :released(plan) =>
+      "released, {voters(finding.ballot, plan)} match\n  plan: {fields(plan)}\n{remarks}"
+    :halted => "HALTED, all three replicas differ, so none is blamed\n{remarks}"
+    :stalled => {
+      waiting = finding.stragglers.map(waiting_line).join("")
+      "STALLED, {stall_reason(finding.ballot)}\n{remarks}{waiting}"
+    }
+  }
 
-  // A vote that's missing or outvoted gets a remark, so all three match where a plan has none.
-  if is_brief and finding.plan is not none and remarks.is_empty() { return "" }
-  var text = "Checkpoint at command {finding.position}: {headline(finding)}\n"
-  if finding.plan is some(plan) { text.add("  plan: {fields(plan)}\n") }
-  text + remarks
+  "Checkpoint at command {finding.position}: {lines}"
+}
+
+fn stall_reason(ballot: Ballot) -> Text {
+  if ballot.has_mismatch() { return "two replicas differ, so neither is blamed" }
+  "no replica had two votes to compare"
 }
 
 fn waiting_line(straggler: Straggler) -> Text {
@@ -156,17 +160,6 @@ fn remark_lines(finding: Finding, log: [Command], is_wrong: Bool) -> Text {
 
   for slip in finding.slips else [] { text.add(slip_line(slip, log)) }
   text
-}
-
-fn headline(finding: Finding) -> Text {
-  ballot = finding.ballot
-  if finding.plan is some(plan) { return "released, {voters(ballot, plan)} match" }
-  if ballot.verdict() == :split {
-    return "HALTED, all three replicas differ, so none is blamed"
-  }
-
-  if ballot.has_mismatch() { return "STALLED, two replicas differ, so neither is blamed" }
-  "STALLED, no replica had two votes to compare"
 }
 
 // A vote that's missing from the finding's ballot may still be on another replica's.

@@ -3,7 +3,7 @@
 import ./ballot { Ballot, ReplicaId }
 import ./checkpoint { Diagnosis }
 import ./history { Difference, Slip }
-import ./planner { Command, State }
+import ./planner { State }
 import ./replica { Replica }
 
 pub data Finding {
@@ -189,40 +189,6 @@ fn mismatch_at(replicas: [Replica], number: Size, index: Size) -> Ballot? {
   if replicas.all(each_replica => each_replica.released.size <= number) { return none }
   ballots = replicas.map(each_replica => each_replica.checkpoints[number].asked.ballot(index))
   ballots.filter(ballot => ballot.has_mismatch()).max_by(ballot => ballot.vote_count())
-}
-
-// The positions of the released plans that a fault-free run wouldn't give. That takes two replicas
-// in the same wrong state, and only the simulator can see it.
-pub fn wrong_plans(findings: [Finding], log: [Command]) -> List<Size> {
-  var wrong = List<Size>(), right = FaultFreeRun {}
-  for finding in findings {
-    plan = finding.plan else break
-    if plan != right.advance_to(finding.position, log) { wrong.push(finding.position) }
-  }
-
-  wrong
-}
-
-// The same for the plans that were asked for.
-pub fn wrong_asked_plans(found: [AskedPlan], log: [Command]) -> List<Size> {
-  var wrong = List<Size>(), right = FaultFreeRun {}
-  for asked in found {
-    plan = asked.plan else continue
-    if plan != right.advance_to(asked.position, log) { wrong.push(asked.position) }
-  }
-
-  wrong
-}
-
-type FaultFreeRun { state: State = State {}, position: Size = 0 }
-
-fn FaultFreeRun.advance_to(edit self, position: Size, log: [Command]) -> State {
-  for command in log[@position..position] {
-    @state.apply(command) catch _ { panic("the log was checked when it was read") }
-  }
-
-  @position = position
-  @state
 }
 
 // The plan is one that a replica released, and no release goes unreported.

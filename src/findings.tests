@@ -1,13 +1,15 @@
 // Compares whole runs with the model in model.tests.
 import random
 import ./ballot { ReplicaId }
+import ./fault_free
 import ./memory { Flip }
 import ./model { Place, Round, Row, cut_off_for_good, random_scenario, row_of, scenario_with_cuts }
 import ./network { Outage }
-import ./planner { Field }
+import ./planner { Command, Field }
 import ./replica { Message }
-import ./report { Outcome }
+import ./report
 import ./simulation { Scenario }
+import ./summary { Outcome }
 
 data Conclusion {
   position: Int,
@@ -52,6 +54,10 @@ fn in_model_terms(finding: Finding) -> Conclusion {
   }
 }
 
+fn wrong_checkpoints(findings: [Finding], log: [Command]) -> List<Size> {
+  fault_free.wrong_plans(findings, log, finding => (finding.position, finding.plan))
+}
+
 data AskedConclusion { position: Int, plan: Row?, is_wrong: Bool }
 
 // Checks the plans that were asked for, and returns them. `hearings` gives, for each replica that
@@ -72,7 +78,7 @@ fn expect_asked_plans(
   })
 
   asked = asked_plans(replicas)
-  wrong = wrong_asked_plans(asked, scenario.log)
+  wrong = fault_free.wrong_plans(asked, scenario.log, found => (found.position, found.plan))
   expect expected == asked.map(found => AskedConclusion {
     position: found.position,
     plan: found.plan.map(plan => row_of(plan)),
@@ -118,7 +124,7 @@ test "once the network recovers, every replica has reached the model's conclusio
     }
 
     passed = rounds.filter(round => round.plan() is not none)
-    expect wrong_plans(findings, scenario.log).map(position => Int(position))
+    expect wrong_checkpoints(findings, scenario.log).map(position => Int(position))
       == passed.filter(round => round.plan() != round.fault_free).map(round => round.position)
     expect report.of(run, scenario.log).outcome == outcome_after(
       passed,
@@ -306,10 +312,10 @@ test "the same error in two replicas wins the vote, and only the simulator knows
   log = List.filled(4, Command { action: :load, amount: 10 })
   flips = [ReplicaId.a, :c].map(id => Flip { replica: id, position: 3, field: :fuel, bit: 8 })
   fooled = collect(simulation.run(Scenario { log, interval: 2, flips }).replicas)
-  expect fooled[1].ballot.outvoted() == :b and wrong_plans(fooled, log) == [4]
+  expect fooled[1].ballot.outvoted() == :b and wrong_checkpoints(fooled, log) == [4]
 
   repaired = collect(simulation.run(Scenario { log, interval: 2, flips: [flips[0]] }).replicas)
-  expect wrong_plans(repaired, log).is_empty()
+  expect wrong_checkpoints(repaired, log).is_empty()
 }
 
 // A replica that has run a log of two commands, and held these states after them.

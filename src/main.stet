@@ -7,8 +7,9 @@ import ./memory { Flip, StuckBit }
 import ./network { Conditions, Delay, Outage, Percent }
 import ./planner { Command }
 import ./replica { Interval }
-import ./report { Outcome }
+import ./report
 import ./simulation { Scenario }
+import ./summary { Outcome }
 
 // Runs a log of planning commands on three simulated replicas, and reports which one drifted.
 data Options {
@@ -104,7 +105,7 @@ fn main() -> u8 {
   if options.bad_option(commands.size) is some(message) { return reject(message) }
 
   scenario = options.scenario(commands)
-  summary = report.of(simulation.run(scenario), scenario.log, is_brief: options.brief)
-  io.write_stdout(summary.text) catch e { return reject("the report is incomplete: {e}") }
-  exit_code(summary.outcome)
+  finished = report.of(simulation.run(scenario), scenario.log, is_brief: options.brief)
+  io.write_stdout(finished.text) catch e { return reject("the report is incomplete: {e}") }
+  exit_code(finished.outcome)
 }

@@ -1,4 +1,4 @@
-// Words a run's findings for the person who ran it.
+// Words a run's summary for the person who ran it.
 import ./ballot { Ballot, ReplicaId }
 import ./checkpoint { Diagnosis }
 import ./findings { AskedPlan, Finding, Straggler }
@@ -6,59 +6,35 @@ import ./history { Difference, Slip }
 import ./memory { Strike, StuckBit }
 import ./planner { Command, Field, State }
 import ./simulation { Run }
+import ./summary { Audit, Outcome, Summary }
 import ./tally { Tally }
-
-// `plan_withheld` is when every checkpoint's plan was released, but not every plan that was asked
-// for.
-pub type Outcome = all_released | failing_replica | plan_withheld | halted | stalled | wrong_plan
 
 pub data Report { text: Text, outcome: Outcome }
 
 const wrong_plan_line = "  WARNING: this plan is wrong\n"
 
 pub fn of(run: Run, log: [Command], is_brief: Bool = false) -> Report {
-  found = findings.collect(run.replicas)
-  asked_plans = findings.asked_plans(run.replicas)
-  wrong = Set.of(findings.wrong_plans(found, log) + findings.wrong_asked_plans(asked_plans, log))
+  found = summary.of(run, log)
+  Report { text: all_lines(found, run, log, is_brief), outcome: found.outcome() }
+}
+
+fn all_lines(found: Summary, run: Run, log: [Command], is_brief: Bool) -> Text {
+  wrong = found.wrong_plans
   var text = ""
   if not is_brief { text.add(injection_lines(run)) }
-  for finding in found {
+  for finding in found.findings {
     text.add(checkpoint_lines(finding, log, is_wrong: wrong.has(finding.position), is_brief))
   }
 
-  for asked in asked_plans {
+  for asked in found.asked_plans {
     text.add(asked_plan_lines(asked, is_wrong: wrong.has(asked.position)))
   }
 
   if not is_brief { text.add("\n{network_line(run)}") }
-  released = found.count(finding => finding.plan is not none)
-  total = run.replicas[0].checkpoints.size
-  var is_any_failing = false
-  if run.is_auditing {
-    audited = found.count(finding => finding.slips is not none)
-    text.add("Intervals audited: {audited.with_commas()} of {total.with_commas()}\n")
-    tallies = run.replicas.map(subject => tally.of(subject, found))
-    for counts in tallies { text.add(tally_lines(counts)) }
-    is_any_failing = tallies.any(counts => not counts.failing_bits.is_empty())
-  }
-
-  text.add("Result: {released.with_commas()} of {total.with_noun("plan", "plans")} released\n")
-  if wrong.keys().min() is some(first) {
-    plans = wrong.size.with_noun("wrong plan", "wrong plans")
-    text.add("WARNING: {plans} released, the first at command {first}. ")
-    text.add("Two replicas reached the same wrong state, which no vote can catch.\n")
-    return Report { text, outcome: :wrong_plan }
-  }
-
-  if released == total {
-    if asked_plans.any(asked => asked.plan is none) {
-      return Report { text, outcome: :plan_withheld }
-    }
-
-    return Report { text, outcome: if is_any_failing { :failing_replica } else { :all_released } }
-  }
-
-  Report { text, outcome: if found[released].fate() == :stalled { :stalled } else { :halted } }
+  if found.audit is some(audit) { text.add(audit_lines(audit, found.checkpoint_count)) }
+  text.add(result_line(found))
+  text.add(closing_warning(wrong))
+  text
 }
 
 fn injection_lines(run: Run) -> Text {
@@ -210,6 +186,11 @@ fn slip_line(slip: Slip, log: [Command]) -> Text {
     + "{slip.field.name}={slip.value}, not {slip.others_value}\n"
 }
 
+fn audit_lines(audit: Audit, interval_count: Size) -> Text {
+  "Intervals audited: {audit.intervals_audited.with_commas()} of {interval_count.with_commas()}\n"
+    + audit.tallies.map(tally_lines).join("")
+}
+
 fn tally_lines(counts: Tally) -> Text {
   var text = "  {counts.replica.label}: slipped {counts.slipped.with_commas()}, "
     + "outvoted {counts.outvoted.with_commas()}\n"
@@ -219,6 +200,19 @@ fn tally_lines(counts: Tally) -> Text {
   }
 
   text
+}
+
+fn result_line(found: Summary) -> Text {
+  total = found.checkpoint_count.with_noun("plan", "plans")
+  "Result: {found.released_count().with_commas()} of {total} released\n"
+}
+
+// This is empty if no plan was wrong.
+fn closing_warning(wrong: Set<Size>) -> Text {
+  first = wrong.keys().min() else return ""
+  plans = wrong.size.with_noun("wrong plan", "wrong plans")
+  "WARNING: {plans} released, the first at command {first}. "
+    + "Two replicas reached the same wrong state, which no vote can catch.\n"
 }
 
 fn fields(state: State) -> Text {

@@ -1,29 +1,39 @@
-// The bytes that cross the network. A frame with a whole history in it can be sent and damaged
-// thousands of times, so its copies share their bytes, and neither step takes a pass over them.
+// The bytes that cross the network, and the checksum that guards them. Without it, a bit that
+// flipped in transit would get a healthy replica blamed.
+//
+// A frame with a whole history in it can be sent, damaged and checked thousands of times, so its
+// copies share their bytes, and none of those steps takes a pass over them.
 import crc
+
+pub const checksum_size = 4
+
+// The CRC-32 of any bytes that end in their own checksum, and of no others.
+const sealed_crc = 0x2144_df1c
 
 pub type Frame {
   original: Frozen<List<u8>>,
   flipped_bit: Int? = none,
-  // The CRC-32 of all of `bytes()`.
-  pub readonly crc: u32,
+  // The CRC-32 of all of the bytes, with that bit flipped.
+  crc: u32,
 }
 
 pub fn Frame.of(take bytes: List<u8>) -> Frame {
   Frame { crc: crc.crc32(0, bytes), original: Frozen.of(bytes) }
 }
 
-pub fn Frame.size(self) -> Size { @original.size }
-
-// Only a damaged frame's bytes are copied.
-pub fn Frame.bytes(self) -> Frozen<List<u8>> {
-  var current = @original
-  if @flipped_bit is some(bit) {
-    current.edit_value(bytes => { bytes[bit / 8] ^= u8(1) << (bit % 8) })
-  }
-
-  current
+// Returns a frame of the body and then its checksum.
+pub fn Frame.seal(take body: List<u8>) -> Frame {
+  body.put_le32(crc.crc32(0, body))
+  Frame.of(body)
 }
+
+// Returns the body, or none if the checksum is wrong. Any one flipped bit makes it wrong, so a
+// frame that passes has its original bytes.
+pub fn Frame.unseal(self) -> [u8]? {
+  if @crc == sealed_crc { @original.slice(0, @size() - checksum_size) } else { none }
+}
+
+pub fn Frame.size(self) -> Size { @original.size }
 
 // Bits are numbered from the lowest of the first byte. The network damages a frame at most once.
 pub fn Frame.flip(edit self, bit: Int) {

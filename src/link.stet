@@ -1,8 +1,7 @@
 // One end of the connection between two replicas. It numbers its messages and repeats them until
 // they're acknowledged, so the peer gets each one once, in order and undamaged.
 import bytes { Bytes }
-import crc
-import ./frame { Frame }
+import ./frame { Frame, checksum_size }
 import ./planner { State }
 import ./replica { Content, Message }
 
@@ -10,11 +9,6 @@ import ./replica { Content, Message }
 // large frame also waits longer before it's repeated.
 const max_messages_per_packet = 32
 const retry_bytes_per_tick = 256
-
-const checksum_size = 4
-
-// The CRC-32 of any bytes that end in their own checksum, and of no others.
-const sealed_crc = 0x2144_df1c
 
 // `first` is the number of the first of `messages`, and `received` acknowledges that many.
 data Packet { received: Size, first: Size, messages: List<BareMessage> }
@@ -87,12 +81,12 @@ fn Link.encode(self, header: Header) -> Encoded {
     bytes.encode_to(Enclosures { states }, edit body)
   }
 
-  Encoded { header, frame: seal(body), bare_size }
+  Encoded { header, frame: Frame.seal(body), bare_size }
 }
 
 // Returns the messages in the frame that are new. A damaged frame counts as a lost one.
 pub fn Link.accept(edit self, frame: Frame) -> List<Message> {
-  if frame.crc != sealed_crc { return [] }
+  body = frame.unseal() else return []
 
   // A repeat is acknowledged too, since the first acknowledgment may have been lost.
   if @last_accepted == frame {
@@ -100,7 +94,7 @@ pub fn Link.accept(edit self, frame: Frame) -> List<Message> {
     return []
   }
 
-  (packet, enclosures) = read_frame(frame) else return []
+  (packet, enclosures) = decode(body) else return []
   while @acknowledged < packet.received and @unacknowledged.pop_front() is not none {
     @acknowledged += 1
     @retry_at = 0
@@ -123,17 +117,9 @@ pub fn Link.accept(edit self, frame: Frame) -> List<Message> {
   fresh
 }
 
-fn read_frame(frame: Frame) -> (Packet, Enclosures?)? {
-  sealed = frame.bytes()
-  body = try sealed.slice(0, sealed.size - checksum_size)
+fn decode(body: [u8]) -> (Packet, Enclosures?)? {
   var at = 0
   packet = try bytes.try_decode_at<Packet>(body, edit at)
   if at == body.size { return (packet, none) }
   (packet, try bytes.try_decode<Enclosures>(body[at..]))
-}
-
-// Without the checksum, a bit that flipped in transit would get a healthy replica blamed.
-fn seal(take body: List<u8>) -> Frame {
-  body.put_le32(crc.crc32(0, body))
-  Frame.of(body)
 }

@@ -1,4 +1,6 @@
+import codec
 import random
+import ./frame { bytes_of }
 import ./planner { State }
 
 fn vote(checkpoint: Size) -> Message { Message { checkpoint, content: :vote(State { fuel: 7 }) } }
@@ -50,6 +52,15 @@ test "a vote's frame keeps its size" {
   expect frame_from(edit sender, 0).size() == 42
 }
 
+test "a frame keeps its bytes, with or without enclosures" {
+  bare = "831e36b645c09000a1029b527c5301c194a586c802930df91a5654e576afc400000000070000"
+  enclosures = "812d3d61a206c802930df91a5654e576afc4000001000000000001000100"
+  (count, expected) = each((0, "{bare}2c2c708a"), (2, "{bare}{enclosures}fa8bb771"))
+  var sender = Link.new(10)
+  sender.queue(vote_enclosing(1, count))
+  expect codec.hex(bytes_of(frame_from(edit sender, 0)).value) == expected
+}
+
 test "the states that a vote encloses don't put off its retry" {
   var bare = Link.new(1), laden = Link.new(1)
   for number in 0..each(1..=40) {
@@ -67,7 +78,7 @@ test "a frame with any one bit flipped, or cut short, is ignored" {
   sender.queue(message)
   frame = frame_from(edit sender, 0)
   for at in 0..frame.size() {
-    expect receiver.accept(Frame.of(frame.bytes()[..at])).is_empty()
+    expect receiver.accept(Frame.of(bytes_of(frame)[..at])).is_empty()
     for bit in 0..8 {
       var damaged = copy frame
       damaged.flip(at * 8 + bit)

@@ -1,10 +1,12 @@
+import ./frame { bytes_of }
+
 fn network_with(conditions: Conditions) -> Network { Network.new(conditions, random.new(1)) }
 
 // Sends the bytes 0 to 199 from A to B, each at that tick, and lists what arrives in order.
 fn arrivals(conditions: Conditions) -> List<Int> {
   var network = network_with(conditions), arrived = List<Int>()
   for now in 0..300 {
-    while network.take_arrived(now) is some(delivery) { arrived.push(delivery.frame.bytes()[0]) }
+    while network.take_arrived(now) is some(delivery) { arrived.push(bytes_of(delivery.frame)[0]) }
     if now < 200 { network.send(now, :a, :b, Frame.of([u8(now)])) }
   }
 

@@ -1,30 +1,13 @@
 // One end of the connection between two replicas. It numbers its messages and repeats them until
 // they're acknowledged, so the peer gets each one once, in order and undamaged.
-import bytes { Bytes }
-import ./frame { Frame, checksum_size }
-import ./planner { State }
-import ./replica { Content, Message }
+import ./frame { Frame }
+import ./packet { Encoded, Header }
+import ./replica { Message }
 
 // These keep retries cheap while a peer is out of reach. One message can hold a whole history, so a
 // large frame also waits longer before it's repeated.
 const max_messages_per_packet = 32
 const retry_bytes_per_tick = 256
-
-// `first` is the number of the first of `messages`, and `received` acknowledges that many.
-data Packet { received: Size, first: Size, messages: List<BareMessage> }
-data BareMessage { checkpoint: Size, content: Content }
-
-// The states that each of a packet's messages encloses. They follow it, if there are any.
-data Enclosures { states: List<List<State>> }
-
-Packet is Bytes
-Enclosures is Bytes
-
-// A message's number is never reused, so these decide all that's in a frame.
-data Header { received: Size, first: Size, count: Size }
-
-// `bare_size` is the size that the frame would have with no enclosures.
-data Encoded { header: Header, frame: Frame, bare_size: Size }
 
 // Times are in ticks.
 pub type Link {
@@ -54,34 +37,11 @@ pub fn Link.next_frame(edit self, now: Int) -> Frame? {
   count = if now >= @retry_at { min(@unacknowledged.size, max_messages_per_packet) } else { 0 }
   header = Header { received: @received, first: @acknowledged, count }
   @owes_acknowledgment = false
-  if count == 0 { return @encode(header).frame }
-  if @last_sent?.header != header { @last_sent = @encode(header) }
+  if count == 0 { return packet.encode(header, @unacknowledged).frame }
+  if @last_sent?.header != header { @last_sent = packet.encode(header, @unacknowledged) }
   encoded = @last_sent else panic("it has just been encoded, if it wasn't before")
-
-  // Enclosures don't put off a retry, or asking for a plan could change which votes get through.
   @retry_at = now + max(@retry_delay, encoded.bare_size / retry_bytes_per_tick)
   encoded.frame
-}
-
-// The frame with the oldest `header.count` messages that haven't been acknowledged.
-fn Link.encode(self, header: Header) -> Encoded {
-  var has_enclosures = false
-  messages = List.filled_by(header.count, index => {
-    message = @unacknowledged[index]
-    if not message.enclosed.is_empty() { has_enclosures = true }
-    BareMessage { checkpoint: message.checkpoint, content: message.content }
-  })
-
-  var body = List<u8>()
-  body.reserve(128)  // A vote's frame then never has to grow.
-  bytes.encode_to(Packet { received: header.received, first: header.first, messages }, edit body)
-  bare_size = body.size + checksum_size
-  if has_enclosures {
-    states = List.filled_by(header.count, index => @unacknowledged[index].enclosed)
-    bytes.encode_to(Enclosures { states }, edit body)
-  }
-
-  Encoded { header, frame: Frame.seal(body), bare_size }
 }
 
 // Returns the messages in the frame that are new. A damaged frame counts as a lost one.
@@ -94,32 +54,29 @@ pub fn Link.accept(edit self, frame: Frame) -> List<Message> {
     return []
   }
 
-  (packet, enclosures) = decode(body) else return []
-  while @acknowledged < packet.received and @unacknowledged.pop_front() is not none {
-    @acknowledged += 1
-    @retry_at = 0
-  }
-
-  if packet.messages.is_empty() { return [] }
+  (header, messages) = packet.decode(body) else return []
+  @drop_acknowledged(header.received)
+  if messages.is_empty() { return [] }
 
   @last_accepted = frame
   @owes_acknowledgment = true
-  seen = @received - packet.first
-  if seen < 0 or seen >= packet.messages.size { return [] }
-  @received = packet.first + packet.messages.size
-  var fresh = List<Message>()
-  for index, bare in take packet.messages {
-    if index < seen { continue }
-    BareMessage { checkpoint, content } = take bare
-    fresh.push(Message { checkpoint, content, enclosed: enclosures?.states[index] else [] })
-  }
-
-  fresh
+  @receive_new(header.first, messages)
 }
 
-fn decode(body: [u8]) -> (Packet, Enclosures?)? {
-  var at = 0
-  packet = try bytes.try_decode_at<Packet>(body, edit at)
-  if at == body.size { return (packet, none) }
-  (packet, try bytes.try_decode<Enclosures>(body[at..]))
+// Stops repeating the first `count` messages. Once any is dropped, those behind it are due at once.
+fn Link.drop_acknowledged(edit self, count: Size) {
+  while @acknowledged < count and @unacknowledged.pop_front() is not none {
+    @acknowledged += 1
+    @retry_at = 0
+  }
+}
+
+// Of messages that are numbered from `first`, this returns those that come next in order, and
+// counts them as received.
+fn Link.receive_new(edit self, first: Size, take messages: List<Message>) -> List<Message> {
+  seen = @received - first
+  if seen < 0 or seen >= messages.size { return [] }
+  @received = first + messages.size
+  messages.remove_range(0, seen)
+  messages
 }

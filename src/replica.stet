@@ -19,7 +19,7 @@ import ./checkpoint { Checkpoint }
 import ./history { Histories }
 import ./planner { Command, State }
 
-part proofs/agreement
+part proofs/agreement, proofs/lemmas, proofs/premises, proofs/trio
 
 // The number of commands between checkpoints.
 pub type Interval = Int where it >= 1

@@ -3,6 +3,8 @@
 // checkpoint's ballot gets a replica blamed or halts a run.
 import ./planner { State }
 
+part proofs/ballot
+
 pub table ReplicaId | label: Str {
   a                 | "A"
   b                 | "B"
@@ -86,26 +88,4 @@ pub spec fn Ballot.stands_alone(self, voter: ReplicaId) -> Bool {
 // Whether this ballot has every vote that `part` has.
 pub spec fn Ballot.includes(self, part: Ballot) -> Bool {
   every voter: ReplicaId { part.vote(voter) is none or part.vote(voter) == @vote(voter) }
-}
-
-// If two replicas voted for the right answer, then whichever votes have been heard, no other plan
-// wins, neither of the two is blamed, and release isn't halted.
-pub proof fn one_bad_replica_is_harmless(cast: Ballot, heard: Ballot, right: State) {
-  require cast.includes(heard), cast.support(right) >= 2
-
-  claim heard.verdict() == :undecided or heard.verdict() == :agreed(right)
-  claim if heard.outvoted() is some(blamed) { cast.vote(blamed) != right }
-}
-
-// Replicas that have heard different votes never reach different verdicts or blame different
-// machines.
-pub proof fn lost_votes_only_delay(cast: Ballot, heard: Ballot) {
-  require cast.includes(heard)
-
-  claim heard.verdict() == :undecided or heard.verdict() == cast.verdict()
-  claim heard.outvoted() is none or heard.outvoted() == cast.outvoted()
-}
-
-pub proof fn a_split_blames_nobody(ballot: Ballot) {
-  claim if ballot.verdict() == :split { ballot.outvoted() is none }
 }

@@ -127,7 +127,7 @@ fn best_of(diagnoses: [Diagnosis]) -> Diagnosis? {
 pub data Straggler { replica: ReplicaId, position: Size }
 
 // Returns them in the replicas' order.
-pub fn stragglers(replicas: [Replica], number: Size) -> List<Straggler> {
+fn stragglers(replicas: [Replica], number: Size) -> List<Straggler> {
   claim result.map(straggler => straggler.replica)
     == replicas.filter(subject => subject.released.size < number).map(subject => subject.id)
 
@@ -229,6 +229,7 @@ spec fn Finding.sums_up(self, replicas: [Replica], number: Int) -> Bool {
     and @has_every_comparison(replicas, number)
     and @has_best_diagnosis(replicas, number)
     and @has_an_auditors_slips(replicas, number)
+    and @has_a_stalls_stragglers(replicas, number)
     and @is_restored == any each_replica in replicas {
       number < each_replica.released.size
         and each_replica.checkpoints[number].ballot.outvoted() == each_replica.id
@@ -289,6 +290,12 @@ spec fn Finding.has_an_auditors_slips(self, replicas: [Replica], number: Int) ->
   @plan is not none and any auditor in replicas {
     can_audit(auditor, number) and auditor.checkpoints[number].histories.slips() == slips
   }
+}
+
+// Only a stall has stragglers, and it has them all.
+spec fn Finding.has_a_stalls_stragglers(self, replicas: [Replica], number: Int) -> Bool {
+  if @plan is not none or @ballot.verdict() == :split { return @stragglers.is_empty() }
+  Size.of(number) is some(reached) and @stragglers == stragglers(replicas, reached)
 }
 
 spec fn can_audit(auditor: Replica, number: Int) -> Bool {

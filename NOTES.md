@@ -24,7 +24,8 @@ README.md explains the terms. The proofs in src/proofs/ cite the numbered rules.
 
 ### Votes
 - A replica that has all three votes for a checkpoint, and sees two differ, passes each peer's vote on to the other, even at a halt. It passes on nothing else, and never a history. However often and by whichever way a vote arrives, it counts once, for the replica that cast it and at its checkpoint, and the report treats it like any other.
-- Two replicas that differ wait for the third's vote, and release stalls if neither ever gets it.
+- Two replicas that differ wait for the third's vote, and release stalls only if neither ever gets it.
+- A plan counts as released once any replica has released it, even one that's then cut off for good. So the others may never reach the checkpoint that stalls.
 - A replica is restored as soon as it learns that it was outvoted, without waiting for the search.
 - A replica that's back from an outage runs the commands that it missed, and is checked like the others. Replicas don't lie or crash.
 - If the replicas heard different votes, the report shows those that one of them heard: one that released the plan if any did, and of those the one that heard most. If another compared a vote that this one lacks, the report says whether those two matched, but it never pools votes into a verdict.
@@ -37,20 +38,25 @@ README.md explains the terms. The proofs in src/proofs/ cite the numbered rules.
 ### Asked plans
 - A vote encloses the states that its replica saved after the interval's asked commands, even when it's passed on. Only those states count, so one that's known only from the audit decides no plan and makes no `differs in` line.
 - If the two replicas that matched at the checkpoint saved the same state after an asked command, that plan is released at the same moment. If they didn't, it waits for the third's vote, and the third's state decides, even if it was outvoted. Three different states there withhold only that plan, and don't halt the run. Nobody is blamed or restored for a difference there.
-- The replica whose states a `differs in` line shows needn't have passed that checkpoint itself, so long as another has.
+- Each asked command gets one line, in rising order, after the last checkpoint's lines. It gives the plan or says `not released`. `Result:` and the audit's tally count only checkpoints.
+- If the checkpoint was released and some replica holds differing states for the command, each field that differs gets a `differs in` line, in a plan's order and after any warning, whether or not the asked plan was released. Of the replicas that hold differing states when the run ends, the lines show the one that holds most, and on a tie the first by letter. It needn't have passed that checkpoint itself. The lines change no plan, tally or exit code.
 
 ### The audit
 - With `--audit`, a replica sends its history to both peers as it votes. Those frames are apart from all others, and meet the same outages and chances of faults, drawn separately. So a seed gives the same votes and plans with the audit as without, a history can arrive though its vote doesn't, and after a mismatch a history is sent for the search as well. The `Network:` line includes the audit's frames and ticks.
 - The audit goes by the histories, never by what was injected. A replica that it calls failing still votes and is restored.
+- A bit looks stuck if two of a replica's slips differ from the others' value in just that bit of that field, and from the earlier slip on, the bit keeps one value in all of that replica's audited history. Each such bit gets a `FAILING` line, by field and then by bit, which names the earliest slip that qualifies.
 - The tally's total is all of the log's intervals, even those after a halt or a stall. `outvoted` counts each checkpoint where the report says so, audited or not.
 
 ### The report
+- A stall's `is still waiting` lines come last among its lines, whether or not those replicas are cut off. A halt has none.
+- `--brief` leaves out blank lines, and leaves out a checkpoint only if it has nothing but "A, B and C match" and its plan.
 - If any plan was wrong, the report closes with a warning. It counts asked plans as well as checkpoints', and each command once.
 - The counts of plans, intervals, slips and lost votes have commas, and command numbers don't.
 - If several exit codes apply, 3 comes before 1, and 1 before 4.
 
 ### The log
 - A log is refused if it has no commands, or if a healthy planner can't carry it out.
+- A line ends in LF, CR LF or CR. A log is refused if a comment has U+2028, U+2029, U+0085, a form feed or a vertical tab, since an editor may show the rest of that comment as a command on a new line.
 
 ### The network
 - A frame that isn't acknowledged is repeated after the slowest round trip, or after a tick for each 256 bytes in it if that's longer. The states that votes enclose don't count, so `--plan-at` changes no frame's timing or fate.

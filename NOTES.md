@@ -23,7 +23,7 @@ README.md explains the terms. The proofs in src/proofs/ cite the numbered rules.
 - Each `--stuck` gets its line, in the order given and before the flips' lines, even if it never changes a value or the run stops before its command. Two for one replica, field and bit are refused, even if they're the same.
 
 ### Votes
-- A replica that has all three votes for a checkpoint, and sees two differ, passes each peer's vote on to the other, even at a halt. It passes on nothing else, and never a history. However often and by whichever way a vote arrives, it counts once, for the replica that cast it and at its checkpoint, and the report treats it like any other.
+- A replica that has all three votes for a checkpoint, and sees two differ, passes each peer's vote on to the other, even at a halt. It passes on nothing else, and never a history, so a run in which no two votes differ sends only each replica's own votes, and with `--audit` its own histories. However often and by whichever way a vote arrives, it counts once, for the replica that cast it and at its checkpoint, and the report treats it like any other.
 - Two replicas that differ wait for the third's vote, and release stalls only if neither ever gets it.
 - A plan counts as released once any replica has released it, even one that's then cut off for good. So the others may never reach the checkpoint that stalls.
 - A replica is restored as soon as it learns that it was outvoted, without waiting for the search.
@@ -31,6 +31,7 @@ README.md explains the terms. The proofs in src/proofs/ cite the numbered rules.
 - If the replicas heard different votes, the report shows those that one of them heard: one that released the plan if any did, and of those the one that heard most. If another compared a vote that this one lacks, the report says whether those two matched, but it never pools votes into a verdict.
 
 ### The diagnosis
+- Once it has voted, a replica sends its history if it sees two votes differ, or learns that a peer is searching for a difference.
 - Without `--audit`, there's a diagnosis only where two votes differ. With it, there's one wherever the histories that a replica holds differ.
 - The earliest difference is named, whoever's it is, even if a later command overwrote it. So are the first command and field in which the outvoted replica was the odd one out. Fields are tried in a plan's printed order.
 - The report shows the diagnosis that rests on the most histories, and of those the earliest by command and then by field. If it lacks a history, it says so.

@@ -90,7 +90,7 @@ The proofs suppose that errors strike only a replica's state, just after a comma
 **The diagnosis and the audit**
 - A diagnosis names the earliest command and field that differ among the histories that the replica has. If it lacks one, that one might differ earlier.
 - If just one machine has errors in an audited interval, that machine slips, at its first error, and no other does.
-- Only slips and lost votes count against a machine, so a halt or its silence never does.
+- Only slips and lost votes count against a machine, so neither a halt nor being cut off does.
 
 **What's collected for the report**
 - Every checkpoint is collected, up to the first with no plan, and so is every asked command. Each comes with its plan if any one replica released it.
@@ -98,7 +98,7 @@ The proofs suppose that errors strike only a replica's state, just after a comma
 - Once its checkpoint is released, an asked command comes with differing states exactly when some replica holds them.
 
 ## What's only tested
-- The network delivers each message unchanged and under its sender's name, as the proofs suppose. A checksum catches damage, which is only ever one bit of a frame.
+- Each message that arrives is unchanged and under its sender's name, as the proofs suppose. A checksum catches damage, which is only ever one bit of a frame.
 - Runs finish. Once the network recovers, every replica reaches the full diagnosis, and with one cut off for good, the other two get as far as their votes allow. Runs with random faults are compared with an independent model.
 - The audit holds up no vote on the network, and asking for plans changes no other line of the report but its closing warning about wrong plans.
 - Tests alone cover the figures under "Limits", which bits look stuck, injecting faults, reading the log and the options, the report's words and warnings, and the exit code.

@@ -1,6 +1,6 @@
 // What holds of any one ballot, whichever of the votes that were cast have been heard. No other
-// proof uses these. They stay because they suppose nothing about the replicas or about earlier
-// intervals, as the rules in agreement.stet do.
+// proof uses these. They stay because, unlike the rules in agreement.stet, they suppose nothing
+// about the replicas or about earlier intervals.
 part of ballot
 
 // If two replicas voted for the right answer, then whichever votes have been heard, no other plan
